@@ -1,0 +1,40 @@
+// Finds the member's number in a form's file name.
+
+// A number is text, never an integer: 0042 and 42 are different members.
+pub type MemberNumber = Text where it.size > 0 and it.bytes.all(byte => byte.is_digit())
+
+// How the desk names its forms: the prefix, then the member's number, and then anything.
+pub data Naming {
+  prefix: Text = "",
+  digit_counts: List<Int> = [],  // If this is empty, a number may have any length.
+}
+
+// Whether the name has the prefix, and then exactly this many digits.
+spec fn Naming.has_digits(self, name: Str, count: Int) -> Bool {
+  end = @prefix.size + count
+  count > 0
+    and end <= name.size
+    and name.starts_with(@prefix)
+    and (every at in @prefix.size..end { name[at].is_digit() })
+    and (end == name.size or not name[end].is_digit())
+}
+
+// Returns none if the name isn't a form's.
+pub fn Naming.number_in(self, name: Str) -> MemberNumber? {
+  // The number starts right after the prefix and takes every digit, so no zero is dropped.
+  claim if result is some(number) {
+    @has_digits(name, number.size)
+      and number.bytes == name.bytes[@prefix.size..@prefix.size + number.size]
+  }
+
+  claim every count: Int {
+    if @has_digits(name, count) {
+      (result is not none) == (@digit_counts.is_empty() or @digit_counts.has(count))
+    }
+  }
+
+  rest = try name.strip_prefix(@prefix)
+  count = rest.bytes.find_where(byte => not byte.is_digit()) else rest.size
+  if not @digit_counts.is_empty() and not @digit_counts.has(count) { return none }
+  MemberNumber.of(rest[..count])
+}
