@@ -1,0 +1,92 @@
+// The store as it is on the disk. One walk lists every file, and most lookups are answered from
+// that list. The system is asked only about paths that the walk couldn't follow.
+import file_details
+import file_trees
+import io
+import system
+import ./lookup { Probe }
+
+// A special file is a pipe, a socket or a device.
+pub type Kind = regular | link | special
+
+// Something that the survey couldn't see.
+pub type Gap = unreadable(io.Error) | leaves_store(link: Text, target: Text)
+
+// Paths here are relative to the store, apart from those outside it, which are absolute.
+pub type Store {
+  root: Text,                                   // absolute, with no links, and ending in a slash
+  pub readonly files: Map<Text, Kind> = Map(),  // everything but the folders
+  not_entered: Set<Text> = Set(),               // links, and folders that couldn't be listed
+}
+
+pub fn scan(top: Path, edit gaps: List<Gap>) -> Store {
+  folder = io.Folder.open_to_read(top)
+  var store = Store { root: "{io.real_path(top).trim_suffix("/")}/" }
+  file_trees.walk_in(folder, entry => {
+    path = system.decode_file_name(entry.relative_path)
+    match entry.event {
+      :found(:folder) | :leaving(..) => {}
+      :found(:file) => store.files[path] = :regular
+      :found(:link) => {
+        if store.gap_behind_link(path) is some(gap) { gaps.push(gap) }
+        store.files[path] = :link
+        store.not_entered.add(path)
+      }
+      :found(_) => store.files[path] = :special
+      :failed(reason) => {
+        gaps.push(:unreadable(io.error(store.system_path(path), reason)))
+        store.not_entered.add(path)
+      }
+    }
+
+    :enter
+  })
+
+  store
+}
+
+fn Store.gap_behind_link(self, link: Str) -> Gap? {
+  followed = @follow(link) catch e { return :unreadable(e) }
+  (kind, target) = try followed
+  if kind is not :file | :folder or "{target}/".starts_with(@root) { return none }
+  :leaves_store(link, target)
+}
+
+// Returns what the desk's software would find if it opened this path.
+pub fn Store.probe(self, path: Str, edit gaps: List<Gap>) -> Probe {
+  if @was_walked_to(path) {
+    return if @files.get(path) == :regular { :file(path) } else { :no_file }
+  }
+
+  followed = @follow(path) catch e {
+    gaps.push(:unreadable(e))
+    return :unknown
+  }
+
+  some((:file, target)) = followed else return :no_file
+  :file(target.trim_prefix(@root))
+}
+
+fn Store.was_walked_to(self, path: Str) -> Bool {
+  for at, byte in path.bytes {
+    if byte == '/' and @not_entered.has(path[..at]) { return false }
+  }
+
+  not @not_entered.has(path)
+}
+
+// Returns the kind and the absolute path of what a path leads to, or none if it leads nowhere.
+fn Store.follow(self, path: Str) -> (system.FileKind, Text)? {
+  start = @system_path(path)
+
+  // A path is invalid if its links form a loop or it's too long, and then nobody can open it.
+  stat = io.stat(start) catch io.Error { reason: :invalid, .. } { none }
+  ((try stat).kind, io.real_path(start))
+}
+
+pub fn Store.open(self, path: Str) -> io.File { file_details.open_regular_file(@system_path(path)) }
+
+// This isn't confined to the store, because the desk's software follows links wherever they lead.
+fn Store.system_path(self, path: Str) -> Path {
+  system.any_path(if path.starts_with("/") { path } else { "{@root}{path}" })
+}
