@@ -38,3 +38,8 @@ pub fn Naming.number_in(self, name: Str) -> MemberNumber? {
   if not @digit_counts.is_empty() and not @digit_counts.has(count) { return none }
   MemberNumber.of(rest[..count])
 }
+
+pub fn file_name(path: Str) -> Str { path.cut_last('/').1 else path }
+
+expect file_name("00/12/0012.pdf") == "0012.pdf"
+expect file_name("0012.pdf") == "0012.pdf"

@@ -1,0 +1,84 @@
+// Gives each file in a store its class.
+import io
+import ./contents
+import ./lookup { Probe }
+import ./names { Naming }
+import ./schemes { Scheme }
+import ./store { Gap, Kind, Store }
+
+// How a hidden copy compares with the one that's found first.
+pub type Likeness = harmless | different | unchecked
+
+pub type Class =
+  | reachable(scheme: Size)
+  | hidden(behind: Text, likeness: Likeness)
+  | misplaced(found: Text?)
+  | unrecognized(Kind)
+
+// A class isn't sure if a place that couldn't be examined might change it.
+pub data Finding { path: Text, class: Class, is_sure: Bool = true }
+
+// The desk's way of filing. The schemes are in the order that its software tries them.
+pub data Desk { naming: Naming, schemes: List<Scheme> }
+
+pub fn class_files(store: Store, desk: Desk, edit gaps: List<Gap>) -> List<Finding> {
+  claim result.map(finding => finding.path) == store.files.keys()
+
+  var findings = List<Finding>()
+  for path, kind in store.files {
+    findings.push(class_file(store, desk, path, kind, edit gaps))
+  }
+
+  findings
+}
+
+fn class_file(store: Store, desk: Desk, path: Str, kind: Kind, edit gaps: List<Gap>) -> Finding {
+  claim result.path == path
+
+  name = names.file_name(path)
+  (:regular, some(number)) = (kind, desk.naming.number_in(name))
+    else return Finding { path, class: :unrecognized(kind) }
+
+  places = desk.schemes.map(scheme => scheme.path_for(number, name))
+  probes =
+    places.map(place => if place is some(at) { store.probe(at, edit gaps) } else { :no_file })
+  class_form(store, path, probes, edit gaps)
+}
+
+fn class_form(store: Store, path: Str, probes: [Probe], edit gaps: List<Gap>) -> Finding {
+  claim result.path == path
+  claim (result.class is :reachable(_)) == lookup.finds_first(probes, path)
+  claim if result.class is :hidden(first, :harmless) {
+    result.is_sure
+      and lookup.finds_first(probes, first)
+      and first != path
+      and have_same_bytes(_, path, first) returned true
+  }
+
+  placement = lookup.place(path, probes)
+  is_sure = placement.is_sure(probes)
+  class: Class = match placement {
+    :reachable(scheme) => :reachable(scheme)
+    :hidden(first) if is_sure => :hidden(first, compare(store, path, first, edit gaps))
+    :hidden(first) => :hidden(first, :unchecked)
+    :misplaced(found) => :misplaced(found)
+  }
+
+  Finding { path, class, is_sure }
+}
+
+fn compare(store: Store, hidden: Str, first: Str, edit gaps: List<Gap>) -> Likeness {
+  are_same = have_same_bytes(store, hidden, first) catch e {
+    gaps.push(:unreadable(e))
+    return :unchecked
+  }
+
+  if are_same { :harmless } else { :different }
+}
+
+// The desk may be at work, so this fails if either file is written while it's being read.
+fn have_same_bytes(store: Store, hidden: Str, first: Str) -> Bool {
+  one = store.open(hidden)
+  other = store.open(first)
+  one.fail_if_changed(() => other.fail_if_changed(() => contents.are_equal(one, other)))
+}
