@@ -15,6 +15,17 @@ pub type Class =
   | misplaced(found: Text?)
   | unrecognized(Kind)
 
+// Whether the file may hold something that the desk can't reach. One with an odd name may be a
+// form.
+pub table needs_attention(class: Class) -> Bool {
+  :reachable(_)                                    => false
+  :hidden(_, :harmless)                            => false
+  :hidden(_, :different) or :hidden(_, :unchecked) => true
+  :misplaced(_)                                    => true
+  :unrecognized(:regular)                          => true
+  :unrecognized(:link) or :unrecognized(:special)  => false
+}
+
 // A class isn't sure if a place that couldn't be examined might change it.
 pub data Finding { path: Text, class: Class, is_sure: Bool = true }
 

@@ -1,0 +1,77 @@
+// Words a survey's findings, and adds them up.
+import ./escaping { escape }
+import ./store { Gap }
+import ./survey { Class, Finding }
+
+// The class, the path and the reason, with tabs between them.
+pub fn line_for(finding: Finding) -> Text {
+  doubt = if finding.is_sure { "" } else { "unsure: " }
+  "{name_of(finding.class)}\t{escape(finding.path)}\t{doubt}{reason_for(finding.class)}\n"
+}
+
+table name_of(class: Class) -> Str {
+  :reachable(_)    => "reachable"
+  :hidden(_, _)    => "hidden"
+  :misplaced(_)    => "misplaced"
+  :unrecognized(_) => "unrecognized"
+}
+
+fn reason_for(class: Class) -> Text {
+  match class {
+    :reachable(scheme) => "found by scheme {scheme + 1}"
+    :hidden(first, :harmless) => "harmless, same bytes as {escape(first)}"
+    :hidden(first, :different) => "differs from {escape(first)}"
+    :hidden(first, :unchecked) => "not compared with {escape(first)}"
+    :misplaced(some(first)) => "the lookup finds {escape(first)}"
+    :misplaced(none) => "lost, the lookup finds no copy"
+    :unrecognized(:regular) => "no member number in its name"
+    :unrecognized(:link) => "a symbolic link"
+    :unrecognized(:special) => "a pipe, a socket or a device"
+  }
+}
+
+pub fn warning_for(gap: Gap) -> Text {
+  match gap {
+    :unreadable(e) => "couldn't read {e}"
+    :leaves_store(link, target) =>
+      "didn't survey {escape(link)}, a link out of the store to {escape(target)}"
+  }
+}
+
+data Totals { reachable: Int, hidden: Int, misplaced: Int, unrecognized: Int }
+
+fn totals_of(findings: [Finding]) -> Totals {
+  claim result.reachable + result.hidden + result.misplaced + result.unrecognized == findings.size
+
+  Totals {
+    reachable: findings.count(finding => finding.class is :reachable(_)),
+    hidden: findings.count(finding => finding.class is :hidden(_, _)),
+    misplaced: findings.count(finding => finding.class is :misplaced(_)),
+    unrecognized: findings.count(finding => finding.class is :unrecognized(_)),
+  }
+}
+
+fn count_of(findings: [Finding], class: Class) -> Int {
+  findings.count(finding => finding.class == class)
+}
+
+pub fn summary(findings: [Finding], scheme_count: Size) -> Text {
+  totals = totals_of(findings)
+  by_scheme = List.filled_by(scheme_count, scheme => {
+    "{count_of(findings, :reachable(scheme))} by scheme {scheme + 1}"
+  })
+
+  by_likeness = survey.Likeness.all.map(likeness => {
+    count = findings.count(finding => finding.class is :hidden(_, its) and its == likeness)
+    "{count} {likeness.name}"
+  })
+
+  """
+    {findings.size.with_noun("file", "files")}
+      {totals.reachable} reachable ({by_scheme.join(", ")})
+      {totals.hidden} hidden ({by_likeness.join(", ")})
+      {totals.misplaced} misplaced ({count_of(findings, :misplaced(none))} lost)
+      {totals.unrecognized} unrecognized
+
+    """
+}
