@@ -87,3 +87,54 @@ test "a run that can't start exits with 2" with scenarios {
     }
   })
 }
+
+// The model's members differ only in their zeros, and their folders under `survey_command` are
+// written out by hand, in lookup order.
+table Member  | name_on_disk: Str | lookup_order: Str {
+  one_digit   | "7.pdf"           | ""
+  two_digits  | "07.pdf"          | "07/,"
+  four_digits | "0007.pdf"        | "07/,00/07/,"
+}
+
+table Folder | prefix: Str {
+  newest     | "07/"
+  middle     | "00/07/"
+  top        | ""
+  stray      | "7/"
+}
+
+data Scan { member: Member, folder: Folder, is_signed: Bool }
+
+fn Scan.path(self) -> Text { "{@folder.prefix}{@member.name_on_disk}" }
+
+fn model_line(file: Scan, disk: Map<Text, Scan>) -> Text {
+  path = file.path()
+  tried = file.member.lookup_order.split(',').map(prefix => "{prefix}{file.member.name_on_disk}")
+  first = tried.first_where(place => disk.has(place))
+    else return "misplaced\t{path}\tlost, the lookup finds no copy"
+
+  if not tried.has(path) { return "misplaced\t{path}\tthe lookup finds {first}" }
+  if first == path {
+    return "reachable\t{path}\tfound by scheme {Int(file.folder) + 1}"
+  }
+
+  if disk[first].is_signed != file.is_signed { return "hidden\t{path}\tdiffers from {first}" }
+  "hidden\t{path}\tharmless, same bytes as {first}"
+}
+
+test "a survey matches a simple model" (files: List<Scan>) with scenarios {
+  disk = Map.of(files, file => (file.path(), file))
+  expected = disk.map((_, file) => model_line(file, disk)).sorted()
+  is_clean = expected.all(line => line.contains("found by") or line.contains("harmless"))
+  with_tool(() => {
+    io.make_folders("store")
+    for path, file in disk {
+      write_file("store/{path}", if file.is_signed { "x" } else { "_" })
+    }
+
+    result = run_command("{survey_command} --all")
+    expect result.stdout.lines().filter(line => line.has('\t')).sorted().join("\n")
+      == expected.join("\n")
+    expect result.exit_code == if is_clean { 0 } else { 1 }
+  })
+}
