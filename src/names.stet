@@ -43,3 +43,9 @@ pub fn file_name(path: Str) -> Str { path.cut_last('/').1 else path }
 
 expect file_name("00/12/0012.pdf") == "0012.pdf"
 expect file_name("0012.pdf") == "0012.pdf"
+
+// The top of the store is "".
+pub fn parent_folder(path: Str) -> Str { path[..path.find_last('/') else 0] }
+
+expect parent_folder("00/12/34") == "00/12"
+expect parent_folder("00") == ""
