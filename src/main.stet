@@ -2,6 +2,8 @@
 import cli
 import io
 import system
+import ./crowding
+import ./crowding_report
 import ./names { Naming }
 import ./schemes { Scheme }
 import ./store { Gap }
@@ -19,24 +21,31 @@ claim never uses files except [files.read]
 //   {number}               is 0012345
 //   .                      is the top of the store
 data Options {
-  prefix: Text = "",         // what comes before the number in a form's name
-  digits: List<DigitCount>,  // accept only member numbers of this length
+  prefix: Text = "",    // what comes before the number in a form's name
+  digits: List<Count>,  // accept only member numbers of this length
   command: Command,
 }
 
 type Command =
   // class every file, given the schemes in lookup order
   | survey(store: cli.File, scheme: SchemeSources, SurveyOptions)
+  // show how full each proposed scheme's folders would be
+  | trial(store: cli.File, scheme: SchemeSources, TrialOptions)
 
 data SurveyOptions {
   all: Bool,  // list the reachable files too
 }
 
-type DigitCount = Int where it >= 1
+data TrialOptions {
+  top: Count = 3,  // how many of the fullest folders to name
+}
+
+type Count = Int where it >= 1
 type SchemeSources = List<Text> where it.size > 0
 
 Options is cli.Cli { command as "COMMAND" }
 SurveyOptions is cli.Cli { all as "-a --all" }
+TrialOptions is cli.Cli
 
 table Outcome     | exit_code: u8 {
   clean           | 0
@@ -51,9 +60,9 @@ fn parse_schemes(sources: [Text]) -> List<Scheme> {
   sources.map(source => schemes.parse(source) catch mistake { fail BadScheme { source, mistake } })
 }
 
-fn run_survey(top: Path, desk: Desk, options: SurveyOptions) -> Outcome {
+fn run_survey(folder: Path, desk: Desk, options: SurveyOptions) -> Outcome {
   var gaps = List<Gap>()
-  scanned = store.scan(top, edit gaps)
+  scanned = store.scan(folder, edit gaps)
   findings = survey.class_files(scanned, desk, edit gaps)
   io.with_stdout(add => {
     for finding in findings {
@@ -68,10 +77,26 @@ fn run_survey(top: Path, desk: Desk, options: SurveyOptions) -> Outcome {
   conclude(gaps, findings.any(finding => survey.needs_attention(finding.class)))
 }
 
+fn run_trial(folder: Path, naming: Naming, proposals: [Scheme], options: TrialOptions) -> Outcome {
+  var gaps = List<Gap>(), leaves_forms_out = false
+  files = store.scan(folder, edit gaps).files
+  numbers = crowding.numbers_of_forms(files, naming)
+  io.write_stdout("{crowding_report.heading(numbers, files.size)}\n")
+  for scheme in proposals {
+    measured = crowding.measure(scheme, numbers)
+    io.write_stdout("\n{crowding_report.section(scheme, measured, options.top)}\n")
+    if measured.too_short > 0 { leaves_forms_out = true }
+  }
+
+  conclude(gaps, leaves_forms_out)
+}
+
 // Warns of anything that the run couldn't see, which outranks whatever it found.
 fn conclude(gaps: [Gap], needs_attention: Bool) -> Outcome {
-  claim (result == :incomplete) == not gaps.is_empty()
-  claim (result == :clean) == (gaps.is_empty() and not needs_attention)
+  claim if succeeds { (result == :incomplete) == not gaps.is_empty() }
+  claim if succeeds {
+    (result == :clean) == (gaps.is_empty() and not needs_attention)
+  }
 
   if gaps.is_empty() {
     return if needs_attention { :needs_attention } else { :clean }
@@ -80,15 +105,18 @@ fn conclude(gaps: [Gap], needs_attention: Bool) -> Outcome {
   // Several copies of a form may have run into the same gap.
   warnings = Set.of(gaps.map(gap => survey_report.warning_for(gap)))
   for warning in warnings { io.print_error("buckets: {warning}") }
-  Console.print("INCOMPLETE: {warnings.size.with_noun("place", "places")} couldn't be examined")
+  places = warnings.size.with_noun("place", "places")
+  io.write_stdout("INCOMPLETE: {places} couldn't be examined\n")
   :incomplete
 }
 
 fn run(options: Options) -> Outcome {
   naming = Naming { prefix: options.prefix, digit_counts: options.digits }
   match options.command {
-    :survey(top, sources, survey_options) =>
-      run_survey(top.path(), Desk { naming, schemes: parse_schemes(sources) }, survey_options)
+    :survey(folder, sources, survey_options) =>
+      run_survey(folder.path(), Desk { naming, schemes: parse_schemes(sources) }, survey_options)
+    :trial(folder, sources, trial_options) =>
+      run_trial(folder.path(), naming, parse_schemes(sources), trial_options)
   }
 }
 

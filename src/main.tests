@@ -72,6 +72,50 @@ test "a survey that's locked out of a folder says what it isn't sure of" with sc
   })
 }
 
+test "a trial reports on each scheme, and on forms that it has no folder for" with scenarios {
+  stdout = """
+    4 forms of 3 members, among 8 files
+
+    scheme \{last:2}
+      4 forms in 2 folders
+      forms per folder: fewest 1, median 2, mean 2.0, most 3
+      most forms: 45 (3), 00 (1)
+      most subfolders: . (2)
+
+    scheme \{first:2}/\{first:3-4}
+      3 forms in 2 folders
+      no folder for 1 form: the number is too short
+      forms per folder: fewest 1, median 1.5, mean 1.5, most 2
+      most forms: 00/12 (2), 00/77 (1)
+      most subfolders: 00 (2), . (1)
+
+    """
+  with_tool(() => {
+    write_sample_store()
+    write_file("store/045.pdf", "")
+    expect run_command(`trial store {last:2} {first:2}/{first:3-4}`)
+      == CommandResult { exit_code: 1, stdout }
+
+    result = run_command(`trial store {last:2} --top 1`)
+    expect result.exit_code == 0 and result.stdout.contains("most forms: 45 (3)\n")
+  })
+}
+
+test "a trial tells an empty store from one that it can't read" with scenarios {
+  stdout = "0 forms of 0 members, among 0 files\n\nscheme .\n  0 forms in 0 folders\n"
+  with_tool(() => {
+    io.make_folders("store/42")
+    expect run_command("trial store .") == CommandResult { stdout }
+
+    file_details.chmod("store/42", 0)
+    expect run_command("trial store .") == CommandResult {
+      exit_code: 3,
+      stdout: "{stdout}INCOMPLETE: 1 place couldn't be examined\n",
+      stderr: "buckets: couldn't read \"/here/store/42\": access is denied\n",
+    }
+  })
+}
+
 test "a run that can't start exits with 2" with scenarios {
   with_tool(() => {
     write_file("file", "")

@@ -89,6 +89,8 @@ fn compare(store: Store, hidden: Str, first: Str, edit gaps: List<Gap>) -> Liken
 
 // The desk may be at work, so this fails if either file is written while it's being read.
 fn have_same_bytes(store: Store, hidden: Str, first: Str) -> Bool {
+  claim if succeeds and result { contents.are_equal returned true }
+
   one = store.open(hidden)
   other = store.open(first)
   one.fail_if_changed(() => other.fail_if_changed(() => contents.are_equal(one, other)))

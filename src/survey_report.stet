@@ -58,20 +58,20 @@ fn count_of(findings: [Finding], class: Class) -> Int {
 pub fn summary(findings: [Finding], scheme_count: Size) -> Text {
   totals = totals_of(findings)
   by_scheme = List.filled_by(scheme_count, scheme => {
-    "{count_of(findings, :reachable(scheme))} by scheme {scheme + 1}"
+    "{count_of(findings, :reachable(scheme)).with_commas()} by scheme {scheme + 1}"
   })
 
   by_likeness = survey.Likeness.all.map(likeness => {
     count = findings.count(finding => finding.class is :hidden(_, its) and its == likeness)
-    "{count} {likeness.name}"
+    "{count.with_commas()} {likeness.name}"
   })
 
   """
     {findings.size.with_noun("file", "files")}
-      {totals.reachable} reachable ({by_scheme.join(", ")})
-      {totals.hidden} hidden ({by_likeness.join(", ")})
-      {totals.misplaced} misplaced ({count_of(findings, :misplaced(none))} lost)
-      {totals.unrecognized} unrecognized
+      {totals.reachable.with_commas()} reachable ({by_scheme.join(", ")})
+      {totals.hidden.with_commas()} hidden ({by_likeness.join(", ")})
+      {totals.misplaced.with_commas()} misplaced ({count_of(findings, :misplaced(none)).with_commas()} lost)
+      {totals.unrecognized.with_commas()} unrecognized
 
     """
 }

@@ -65,5 +65,10 @@ expect_text err "didn't survey new/47"
 expect_exit 2 "$PROGRAM" survey missing old
 expect_text err 'no such file or folder'
 
+for command in survey trial; do
+  expect_exit 2 sh -c '"$PROGRAM" "$1" store/old . > /dev/full' sh "$command"
+  expect_text err 'the disk is full'
+done
+
 expect_exit 0 "$PROGRAM" --help
 expect_text out usage
