@@ -16,3 +16,14 @@
 7. A proposed scheme's report accounts for every form once.
 
 ## Other rules
+- A symbolic link is always classed as unrecognized, and the file that the lookup reaches through it counts as being in its place. So a form's only copy is never called a spare.
+- A link that leads nowhere, or to something else in the store, doesn't by itself change the exit code. Nor does a pipe, a socket or a device.
+- What a link leads to outside the store isn't classed or counted, but it can hide a copy inside, and is compared with it. It's shown by its absolute path.
+- Each name of a hard-linked file counts as a copy. The walk enters mounted disks, so the same goes for a folder that's mounted twice.
+- A hidden copy that couldn't be compared is "unchecked", and never harmless.
+- If a place in the lookup can't be examined, files are classed as if it were empty. Where that could matter, the reason begins with `unsure:`, and the file is listed even if it's reachable.
+- A misplaced form is "lost" if the lookup finds no copy of it. Otherwise its line names the copy that's found, but the two aren't compared.
+- A file is opened only to compare it, so "reachable" says nothing about its permissions.
+- A survey describes the store as the walk saw it, and may miss a form that's filed or moved meanwhile.
+- Files are listed folder by folder, in byte order of their names. In a listed path, each byte of a backslash, a control character or invalid UTF-8 is printed as `\xhh`.
+- A trial includes misplaced forms, and its statistics cover only the folders that would hold a form.
