@@ -59,11 +59,7 @@ pub fn Scheme.folder_for(self, number: MemberNumber) -> Text? {
   claim if result is some(folder) { folder.bytes == spelled(@pieces, number) }
 
   var folder = ""
-  for at, piece in @pieces {
-    invariant folder.bytes == spelled(@pieces[..at], number)
-
-    folder.add(try piece.text_for(number))
-  }
+  for piece in @pieces { folder.add(try piece.text_for(number)) }
 
   folder
 }
