@@ -1,7 +1,7 @@
 // Compares files byte for byte, without holding either one in memory.
 import io
 
-const default_chunk_bytes = 128 * 1024
+pub const default_chunk_bytes = 128 * 1024
 
 type ChunkBytes = Size where it > 0
 

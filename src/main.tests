@@ -1,6 +1,8 @@
 // These tests run the real main on a simulated machine.
 import file_details
+import sim
 import server/scenarios { CommandResult, main_host, run_command, write_file }
+import ./contents
 
 fn with_tool(scene: fn()) { scenarios.run(main, autostart: false, scene) }
 
@@ -69,6 +71,41 @@ test "a survey that's locked out of a folder says what it isn't sure of" with sc
     expect result.stderr.starts_with(
       "buckets: couldn't read \"/here/store/42\": access is denied\n"
     )
+  })
+}
+
+// The copies are never equal. But their first chunks match before the write and their last chunks
+// match after it, so a comparison that overlooked the write would find no difference.
+test "a copy that's written during the comparison isn't called harmless" with scenarios {
+  middle = "-".repeat(contents.default_chunk_bytes)
+  written = each("store/42/0042.pdf", "store/0042.pdf")
+  new_text = each("B{middle}y", "")
+  with_tool(() => {
+    var was_noticed = false
+    for operation in 1..=100 {
+      for path in ["store/42/0042.pdf", "store/0042.pdf"] { write_file(path, "A{middle}y") }
+      write_file(written, "A{middle}x")
+      (result, some(_)) = sim.pause_at_file_operation(
+        operation,
+        1m,
+        () => run_command(survey_command),
+        _ => write_file(written, new_text),
+      ) else {
+        expect was_noticed
+        return
+      }
+
+      if result.exit_code == 3 {
+        was_noticed = true
+        expect result.stdout.starts_with("hidden\t0042.pdf\tnot compared with 42/0042.pdf\n")
+        expect result.stderr.starts_with("buckets: couldn't read \"/here/{written}\"")
+      } else {
+        expect result.exit_code == 1
+        expect result.stdout.starts_with("hidden\t0042.pdf\tdiffers from 42/0042.pdf\n")
+      }
+    }
+
+    panic("the survey has more file operations than this test tries")
   })
 }
 
