@@ -74,6 +74,49 @@ test "a survey that's locked out of a folder says what it isn't sure of" with sc
   })
 }
 
+test "links that stay in the store or lead nowhere, and pipes, leave it clean" with scenarios {
+  stdout = """
+    unrecognized\t0042.pdf\ta symbolic link
+    unrecognized\t0043.pdf\ta pipe, a socket or a device
+    unrecognized\tbroken\ta symbolic link
+    unrecognized\tloop\ta symbolic link
+    unrecognized\ttop\ta symbolic link
+    6 files
+      1 reachable (1 by scheme 1, 0 by scheme 2, 0 by scheme 3)
+      0 hidden (0 harmless, 0 different, 0 unchecked)
+      0 misplaced (0 lost)
+      5 unrecognized
+
+    """
+  with_tool(() => {
+    write_file("store/42/0042.pdf", "signed")
+    file_details.make_symlink("42/0042.pdf", "store/0042.pdf")
+    file_details.make_symlink("gone", "store/broken")
+    file_details.make_symlink("loop", "store/loop")
+    file_details.make_symlink(".", "store/top")
+    file_details.make_pipe("store/0043.pdf", 0o600)
+    expect run_command(survey_command) == CommandResult { stdout }
+  })
+}
+
+test "a link that leaves the store or can't be followed makes a run incomplete" with scenarios {
+  is_locked = each(true, false)
+  stderr = if is_locked {
+    "buckets: couldn't read \"/here/store/moved\": access is denied\n"
+  } else {
+    "buckets: didn't survey moved, a link out of the store to /here/archive/forms\n"
+  }
+
+  with_tool(() => {
+    for path in ["store/0042.pdf", "archive/forms/0043.pdf"] { write_file(path, "") }
+    file_details.make_symlink("../archive/forms", "store/moved")
+    if is_locked { file_details.chmod("archive", 0) }
+    result = run_command(each(survey_command, "trial store ."))
+    expect result.exit_code == 3 and result.stderr == stderr
+    expect result.stdout.ends_with("\nINCOMPLETE: 1 place couldn't be examined\n")
+  })
+}
+
 // The copies are never equal. But their first chunks match before the write and their last chunks
 // match after it, so a comparison that overlooked the write would find no difference.
 test "a copy that's written during the comparison isn't called harmless" with scenarios {

@@ -54,6 +54,14 @@ test "a link out of the store is a gap, though a probe still follows it" {
   expect gaps == [:leaves_store("moved", "/here/store2")]
 }
 
+test "a link that can't be followed is a gap, though no probe goes through it" {
+  file_details.make_symlink("../store2/03.pdf", "store/03.pdf")
+  file_details.chmod("store2", 0)
+  var gaps = List<Gap>()
+  _ = scan("store", edit gaps)
+  expect gaps == [:unreadable(io.Error { path: "/here/store/03.pdf", reason: :denied })]
+}
+
 test "a folder that can't be read isn't taken for an empty one" {
   file_details.chmod("store/old", 0)
   var gaps = List<Gap>()
