@@ -6,6 +6,8 @@ import io
 import system
 import ./lookup { Probe }
 
+const max_path_bytes = 4095  // This is Linux's PATH_MAX, less the zero that ends a path.
+
 // A special file is a pipe, a socket or a device.
 pub type Kind = regular | link | special
 
@@ -79,10 +81,17 @@ fn Store.was_walked_to(self, path: Str) -> Bool {
 fn Store.follow(self, path: Str) -> (system.FileKind, Text)? {
   start = @system_path(path)
 
-  // A path is invalid if its links form a loop or it's too long, and then nobody can open it.
-  stat = io.stat(start) catch io.Error { reason: :invalid, .. } { none }
+  // A path is invalid if its links form a loop or one of its names is too long, and then nobody can
+  // open it. But if it's too long as a whole, a program that starts further down still could.
+  stat = io.stat(start) catch e {
+    if e.reason != :invalid or is_too_long(start) { fail e }
+    none
+  }
+
   ((try stat).kind, io.real_path(start))
 }
+
+fn is_too_long(path: Path) -> Bool { system.raw_name_bytes(path.display()).size > max_path_bytes }
 
 pub fn Store.open(self, path: Str) -> io.File { file_details.open_regular_file(@system_path(path)) }
 

@@ -62,6 +62,15 @@ expect_exit 3 "$PROGRAM" survey store/ 'new/{last:2}' old
 expect_text out "same bytes as $(pwd -P)/elsewhere/0047.pdf"
 expect_text err "didn't survey new/47"
 
+# The walk reaches this link out of the store, but its path is too long to give to the system.
+long_path=$(seq -f '%0200.0f' -s / 12)
+mkdir -p "deep/$long_path" "deeper/$long_path"
+ln -s "$PWD/elsewhere" "deeper/$long_path/link"
+mv deeper "deep/$long_path"
+expect_exit 3 "$PROGRAM" survey deep .
+expect_text out 'INCOMPLETE: 1 place'
+rm -r deep
+
 expect_exit 2 "$PROGRAM" survey missing old
 expect_text err 'no such file or folder'
 
