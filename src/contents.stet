@@ -5,19 +5,22 @@ pub const default_chunk_bytes = 128 * 1024
 
 type ChunkBytes = Size where it > 0
 
+// Whether `are_same` is the truth about the two named files, if neither changed while it was read.
+pub spec fn is_verdict_on(one: Str, other: Str, are_same: Bool) -> Bool {
+  every ours: List<u8> {
+    every theirs: List<u8> {
+      if io.holds(one, ours) and io.holds(other, theirs) { are_same == (ours == theirs) }
+    }
+  }
+}
+
 pub fn are_equal(
   one: io.File,
   other: io.File,
   chunk_bytes: ChunkBytes = default_chunk_bytes,
 ) -> Bool {
   claim never uses files except [files.read]
-  claim every ours: List<u8> {
-    every theirs: List<u8> {
-      if succeeds and io.holds(one.name, ours) and io.holds(other.name, theirs) {
-        result == (ours == theirs)
-      }
-    }
-  }
+  claim if succeeds { is_verdict_on(one.name, other.name, result) }
 
   size = one.size()
   if other.size() != size { return false }

@@ -93,7 +93,15 @@ fn Store.follow(self, path: Str) -> (system.FileKind, Text)? {
 
 fn is_too_long(path: Path) -> Bool { system.raw_name_bytes(path.display()).size > max_path_bytes }
 
-pub fn Store.open(self, path: Str) -> io.File { file_details.open_regular_file(@system_path(path)) }
+pub fn Store.open(self, path: Str) -> io.File {
+  claim if succeeds {
+    any file_details.open_regular_file(opened) returned file {
+      opened == @system_path(path) and file.name == result.name
+    }
+  }
+
+  file_details.open_regular_file(@system_path(path))
+}
 
 // This isn't confined to the store, because the desk's software follows links wherever they lead.
 fn Store.system_path(self, path: Str) -> Path {

@@ -87,9 +87,32 @@ fn compare(store: Store, hidden: Str, first: Str, edit gaps: List<Gap>) -> Liken
   if are_same { :harmless } else { :different }
 }
 
+// Whether the files at these two paths were read, and `are_same` is the truth about their bytes.
+spec fn were_compared(store: Store, hidden: Str, first: Str, are_same: Bool) -> Bool {
+  any Store.open(one_store, one_path) returned one {
+    any Store.open(other_store, other_path) returned other {
+      identical(one_store, store)
+        and one_path == hidden
+        and identical(other_store, store)
+        and other_path == first
+        and was_unchanged(one.name)
+        and was_unchanged(other.name)
+        and contents.is_verdict_on(one.name, other.name, are_same)
+    }
+  }
+}
+
+spec fn was_unchanged(name: Str) -> Bool {
+  any io.File.fail_if_changed(file, _) returned _ { file.name == name }
+}
+
 // The desk may be at work, so this fails if either file is written while it's being read.
 fn have_same_bytes(store: Store, hidden: Str, first: Str) -> Bool {
-  claim if succeeds and result { contents.are_equal returned true }
+  claim if succeeds { were_compared(store, hidden, first, result) }
+
+  // Both checks for a write begin before the comparison, and end after it.
+  claim before io.File.fail_if_changed(_, _) { contents.are_equal never called }
+  claim before contents.are_equal(_, _, _) { io.File.fail_if_changed never returned _ }
 
   one = store.open(hidden)
   other = store.open(first)
