@@ -3,10 +3,37 @@ import ./names { MemberNumber, Naming }
 import ./schemes { Scheme }
 import ./store { Kind }
 
+// Whether `forms` has the name of each regular file that has a member number, and no other.
+spec fn are_the_forms(forms: Set<Text>, files: Map<Text, Kind>, naming: Naming) -> Bool {
+  every name: Text {
+    forms.has(name)
+      == (naming.number_in(name) is not none
+        and any path, kind in files { kind == :regular and names.file_name(path) == name })
+  }
+}
+
+// Whether `numbers` has one item for each form, spelled as it is in the form's name.
+spec fn are_their_numbers(numbers: [MemberNumber], forms: Set<Text>, naming: Naming) -> Bool {
+  numbers.size == forms.size
+    and every at, name in forms.keys() { naming.number_in(name) == numbers[at] }
+}
+
 // Returns a number for each form. Copies of a form count once, since they'd be filed at one path.
 pub fn numbers_of_forms(files: Map<Text, Kind>, naming: Naming) -> List<MemberNumber> {
+  claim any forms: Set<Text> {
+    are_the_forms(forms, files, naming) and are_their_numbers(result, forms, naming)
+  }
+
   var seen = Set<Text>(), numbers = List<MemberNumber>()
   for path, kind in files {
+    invariant are_their_numbers(numbers, seen, naming)
+    invariant every form: Text {
+      seen.has(form)
+        == (naming.number_in(form) is not none and any done, its_kind in files {
+          not _rest.has(done) and its_kind == :regular and names.file_name(done) == form
+        })
+    }
+
     name = names.file_name(path)
     if kind == :regular and not seen.has(name) and naming.number_in(name) is some(number) {
       seen.add(name)
@@ -14,6 +41,7 @@ pub fn numbers_of_forms(files: Map<Text, Kind>, naming: Naming) -> List<MemberNu
     }
   }
 
+  prove are_the_forms(seen, files, naming)
   numbers
 }
 
@@ -22,6 +50,8 @@ pub data Crowding { forms_in: Map<Text, Int>, too_short: Int }
 
 pub fn measure(scheme: Scheme, numbers: [MemberNumber]) -> Crowding {
   claim result.forms_in.values().sum() + result.too_short == numbers.size
+  claim result.too_short == numbers.count(number => scheme.folder_for(number) is none)
+  claim every _, count in result.forms_in { count > 0 }
   claim every folder: Text {
     (result.forms_in.get(folder) else 0)
       == numbers.count(number => scheme.folder_for(number) == folder)

@@ -39,7 +39,13 @@ pub fn Naming.number_in(self, name: Str) -> MemberNumber? {
   MemberNumber.of(rest[..count])
 }
 
-pub fn file_name(path: Str) -> Str { path.cut_last('/').1 else path }
+pub fn file_name(path: Str) -> Str {
+  // It's all that follows the last slash, so it begins with the same zeros as on the disk.
+  claim path.ends_with(result) and not result.has('/')
+  claim result == path or path[path.size - result.size - 1] == '/'
+
+  path.cut_last('/').1 else path
+}
 
 expect file_name("00/12/0012.pdf") == "0012.pdf"
 expect file_name("0012.pdf") == "0012.pdf"

@@ -70,8 +70,35 @@ spec fn spelled(pieces: [Piece], number: MemberNumber) -> [u8] {
 
 // Returns where this scheme files the form, as a path below the store.
 pub fn Scheme.path_for(self, number: MemberNumber, name: Str) -> Text? {
+  claim (result is none) == (@folder_for(number) is none)
+  claim if result is some(path) {
+    spelling = spelled(@pieces, number)
+    path.bytes == if spelling.is_empty() { name.bytes } else { spelling + ['/'] + name.bytes }
+  }
+
   folder = try @folder_for(number)
   if folder.is_empty() { name } else { "{folder}/{name}" }
+}
+
+// Members 42 and 042 never share a folder in a scheme that has a {number} field.
+pub proof fn zeros_keep_members_apart(scheme: Scheme, short: MemberNumber, long: MemberNumber) {
+  require scheme.pieces.has(:whole_number), short.size < long.size
+
+  claim if scheme.folder_for(short) is some(folder) { scheme.folder_for(long) != folder }
+
+  longer_number_spells_more(scheme.pieces, short, long)
+}
+
+proof fn longer_number_spells_more(pieces: [Piece], short: MemberNumber, long: MemberNumber) {
+  require short.size < long.size
+
+  claim if every piece in pieces { piece.text_for(short) is not none } {
+    spelled(pieces, long).size >= spelled(pieces, short).size + pieces.count_of(:whole_number)
+  }
+
+  if not pieces.is_empty() {
+    longer_number_spells_more(pieces[..pieces.size - 1], short, long)
+  }
 }
 
 // The scheme "." keeps every form at the top of the store.
