@@ -117,6 +117,26 @@ test "a link that leaves the store or can't be followed makes a run incomplete" 
   })
 }
 
+// Runs a survey for each of its file operations, and has the desk change the store just before it.
+fn survey_during(
+  set_up: fn() fails io.Error,
+  change: concurrent fn() fails io.Error,
+) -> List<CommandResult> {
+  var results = List<CommandResult>()
+  loop {
+    set_up()
+    operation = results.size + 1
+    (result, some(_)) = sim.pause_at_file_operation(
+      operation,
+      1m,
+      () => run_command(survey_command),
+      _ => { expect change() succeeds },
+    ) else return results
+
+    results.push(result)
+  }
+}
+
 // The copies are never equal. But their first chunks match before the write and their last chunks
 // match after it, so a comparison that overlooked the write would find no difference.
 test "a copy that's written during the comparison isn't called harmless" with scenarios {
@@ -124,22 +144,17 @@ test "a copy that's written during the comparison isn't called harmless" with sc
   written = each("store/42/0042.pdf", "store/0042.pdf")
   new_text = each("B{middle}y", "")
   with_tool(() => {
-    var was_noticed = false
-    for operation in 1..=100 {
-      for path in ["store/42/0042.pdf", "store/0042.pdf"] { write_file(path, "A{middle}y") }
-      write_file(written, "A{middle}x")
-      (result, some(_)) = sim.pause_at_file_operation(
-        operation,
-        1m,
-        () => run_command(survey_command),
-        _ => write_file(written, new_text),
-      ) else {
-        expect was_noticed
-        return
-      }
+    results = survey_during(
+      () => {
+        for path in ["store/42/0042.pdf", "store/0042.pdf"] { write_file(path, "A{middle}y") }
+        write_file(written, "A{middle}x")
+      },
+      () => write_file(written, new_text),
+    )
 
+    expect results.any(result => result.exit_code == 3)
+    for result in results {
       if result.exit_code == 3 {
-        was_noticed = true
         expect result.stdout.starts_with("hidden\t0042.pdf\tnot compared with 42/0042.pdf\n")
         expect result.stderr.starts_with("buckets: couldn't read \"/here/{written}\"")
       } else {
@@ -147,8 +162,21 @@ test "a copy that's written during the comparison isn't called harmless" with sc
         expect result.stdout.starts_with("hidden\t0042.pdf\tdiffers from 42/0042.pdf\n")
       }
     }
+  })
+}
 
-    panic("the survey has more file operations than this test tries")
+fn point_link_at(target: Path) {
+  io.remove("store/42")
+  file_details.make_symlink(target, "store/42")
+}
+
+test "a link that's changed during a survey doesn't make two copies reachable" with scenarios {
+  with_tool(() => {
+    write_file("store/a/0042.pdf", "signed")
+    write_file("store/b/0042.pdf", "a draft")
+    for result in survey_during(() => point_link_at("a"), () => point_link_at("b")) {
+      expect result.stdout.contains("  1 reachable") and result.exit_code == 1
+    }
   })
 }
 

@@ -54,12 +54,20 @@ fn Store.gap_behind_link(self, link: Str) -> Gap? {
   :leaves_store(link, target)
 }
 
-// Returns what the desk's software would find if it opened this path.
-pub fn Store.probe(self, path: Str, edit gaps: List<Gap>) -> Probe {
+// What the system said was at each path that the walk couldn't follow.
+pub type Answers = Map<Text, Probe>
+
+// Returns what the desk's software would find if it opened this path. The system is asked about a
+// path only once, since a different answer could make a second copy of its form reachable.
+pub fn Store.probe(self, path: Str, edit answers: Answers, edit gaps: List<Gap>) -> Probe {
   if @was_walked_to(path) {
     return if @files.get(path) == :regular { :file(path) } else { :no_file }
   }
 
+  answers.get_or_insert_by(path, () => @ask_system(path, edit gaps))
+}
+
+fn Store.ask_system(self, path: Str, edit gaps: List<Gap>) -> Probe {
   followed = @follow(path) catch e {
     gaps.push(:unreadable(e))
     return :unknown

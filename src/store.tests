@@ -26,10 +26,10 @@ test "a probe follows links to the file's own path" {
   file_details.make_symlink(".", "store/top")
   file_details.make_symlink("/here/store/new/01.pdf", "store/01.pdf")
   file_details.make_symlink("store", "alias")
-  var gaps = List<Gap>()
+  var gaps = List<Gap>(), answers: Answers = Map()
   store = scan("alias", edit gaps)
   path = each("old/01.pdf", "new/01.pdf", "01.pdf", "top/top/01.pdf")
-  expect store.probe(path, edit gaps) == :file("old/01.pdf")
+  expect store.probe(path, edit answers, edit gaps) == :file("old/01.pdf")
   expect gaps.is_empty()
 }
 
@@ -38,19 +38,19 @@ test "a probe passes over whatever isn't a regular file" {
   file_details.make_symlink("loop", "store/loop")
   file_details.make_symlink("02.pdf", "store/form")
   file_details.make_pipe("store/pipe", 0o600)
-  var gaps = List<Gap>()
+  var gaps = List<Gap>(), answers: Answers = Map()
   store = scan("store", edit gaps)
   path =
     each("gone", "old", "broken", "loop", "loop/01.pdf", "pipe", "02.pdf/01.pdf", "form/01.pdf")
-  expect store.probe(path, edit gaps) == :no_file
+  expect store.probe(path, edit answers, edit gaps) == :no_file
   expect gaps.is_empty()
 }
 
 test "a link out of the store is a gap, though a probe still follows it" {
   file_details.make_symlink("../store2", "store/moved")
-  var gaps = List<Gap>()
+  var gaps = List<Gap>(), answers: Answers = Map()
   store = scan("store", edit gaps)
-  expect store.probe("moved/03.pdf", edit gaps) == :file("/here/store2/03.pdf")
+  expect store.probe("moved/03.pdf", edit answers, edit gaps) == :file("/here/store2/03.pdf")
   expect gaps == [:leaves_store("moved", "/here/store2")]
 }
 
@@ -64,8 +64,8 @@ test "a link that can't be followed is a gap, though no probe goes through it" {
 
 test "a folder that can't be read isn't taken for an empty one" {
   file_details.chmod("store/old", 0)
-  var gaps = List<Gap>()
+  var gaps = List<Gap>(), answers: Answers = Map()
   store = scan("store", edit gaps)
   expect gaps == [:unreadable(io.Error { path: "/here/store/old", reason: :denied })]
-  expect store.probe("old/01.pdf", edit gaps) == :unknown
+  expect store.probe("old/01.pdf", edit answers, edit gaps) == :unknown
 }

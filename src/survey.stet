@@ -4,7 +4,7 @@ import ./contents
 import ./lookup { Probe }
 import ./names { Naming }
 import ./schemes { Scheme }
-import ./store { Gap, Kind, Store }
+import ./store { Answers, Gap, Kind, Store }
 
 // How a hidden copy compares with the one that's found first.
 pub type Likeness = harmless | different | unchecked
@@ -35,15 +35,22 @@ pub data Desk { naming: Naming, schemes: List<Scheme> }
 pub fn class_files(store: Store, desk: Desk, edit gaps: List<Gap>) -> List<Finding> {
   claim result.map(finding => finding.path) == store.files.keys()
 
-  var findings = List<Finding>()
+  var findings = List<Finding>(), answers: Answers = Map()
   for path, kind in store.files {
-    findings.push(class_file(store, desk, path, kind, edit gaps))
+    findings.push(class_file(store, desk, path, kind, edit answers, edit gaps))
   }
 
   findings
 }
 
-fn class_file(store: Store, desk: Desk, path: Str, kind: Kind, edit gaps: List<Gap>) -> Finding {
+fn class_file(
+  store: Store,
+  desk: Desk,
+  path: Str,
+  kind: Kind,
+  edit answers: Answers,
+  edit gaps: List<Gap>,
+) -> Finding {
   claim result.path == path
 
   name = names.file_name(path)
@@ -51,8 +58,12 @@ fn class_file(store: Store, desk: Desk, path: Str, kind: Kind, edit gaps: List<G
     else return Finding { path, class: :unrecognized(kind) }
 
   places = desk.schemes.map(scheme => scheme.path_for(number, name))
-  probes =
-    places.map(place => if place is some(at) { store.probe(at, edit gaps) } else { :no_file })
+  probes = places.map(place => if place is some(at) {
+    store.probe(at, edit answers, edit gaps)
+  } else {
+    :no_file
+  })
+
   class_form(store, path, probes, edit gaps)
 }
 

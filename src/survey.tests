@@ -72,3 +72,12 @@ test "on a failing disk, a finding is right or else says that it may not be" {
     expect finding.class is not :hidden(_, :harmless)
   }
 }
+
+test "a link that fails just once doesn't give a form two reachable copies" {
+  add_form("moved/2/042.pdf", "signed")
+  add_form("old/042.pdf", "a draft")
+  file_details.make_symlink("moved", "store/new")
+  Fs.failing_calls = [each(0..80)]
+  (findings, _) = run_survey() catch io.Error(_) { return }
+  expect findings.count((_, finding) => finding.class is :reachable(_)) <= 1
+}
