@@ -57,9 +57,24 @@ fn Store.gap_behind_link(self, link: Str) -> Gap? {
 // What the system said was at each path that the walk couldn't follow.
 pub type Answers = Map<Text, Probe>
 
+pub spec fn keeps_answers(earlier: Answers, later: Answers) -> Bool {
+  every path: Text {
+    not earlier.has(path) or later.get(path) == earlier.get(path)
+  }
+}
+
+// What the walk or the system found at this path, or none if the system has yet to be asked.
+pub spec fn Store.seen_at(self, path: Str, answers: Answers) -> Probe? {
+  if not @was_walked_to(path) { return answers.get(path) }
+  if @files.get(path) == :regular { :file(path) } else { :no_file }
+}
+
 // Returns what the desk's software would find if it opened this path. The system is asked about a
 // path only once, since a different answer could make a second copy of its form reachable.
 pub fn Store.probe(self, path: Str, edit answers: Answers, edit gaps: List<Gap>) -> Probe {
+  claim @seen_at(path, answers) == result
+  claim keeps_answers(old answers, answers)
+
   if @was_walked_to(path) {
     return if @files.get(path) == :regular { :file(path) } else { :no_file }
   }
@@ -78,6 +93,10 @@ fn Store.ask_system(self, path: Str, edit gaps: List<Gap>) -> Probe {
 }
 
 fn Store.was_walked_to(self, path: Str) -> Bool {
+  claim result == every end in 0..=path.size {
+    if end == path.size or path[end] == '/' { not @not_entered.has(path[..end]) }
+  }
+
   for at, byte in path.bytes {
     if byte == '/' and @not_entered.has(path[..at]) { return false }
   }

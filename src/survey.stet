@@ -2,9 +2,9 @@
 import io
 import ./contents
 import ./lookup { Probe }
-import ./names { Naming }
+import ./names { MemberNumber, Naming }
 import ./schemes { Scheme }
-import ./store { Answers, Gap, Kind, Store }
+import ./store { Answers, Gap, Kind, Store, keeps_answers }
 
 // How a hidden copy compares with the one that's found first.
 pub type Likeness = harmless | different | unchecked
@@ -32,11 +32,82 @@ pub data Finding { path: Text, class: Class, is_sure: Bool = true }
 // The desk's way of filing. The schemes are in the order that its software tries them.
 pub data Desk { naming: Naming, schemes: List<Scheme> }
 
+// Whether `probes` has what was seen at each scheme's place for this form, in the desk's order.
+spec fn are_probes_for(
+  probes: [Probe],
+  name: Str,
+  store: Store,
+  desk: Desk,
+  answers: Answers,
+) -> Bool {
+  desk.naming.number_in(name) is some(number)
+    and probes.size == desk.schemes.size
+    and every at in 0..probes.size {
+      match desk.schemes[at].path_for(number, name) {
+        some(place) => store.seen_at(place, answers) == probes[at]
+        none => probes[at] == :no_file
+      }
+    }
+}
+
+// Whether this finding says just what the lookup's rule makes of these probes.
+spec fn Finding.follows_from(self, probes: List<Probe>) -> Bool {
+  placement = lookup.place(@path, probes)
+  @is_sure == placement.is_sure(probes) and match placement {
+    :reachable(scheme) => @class == :reachable(scheme)
+    :hidden(first) => @class is :hidden(behind, _) and behind == first
+    :misplaced(found) => @class == :misplaced(found)
+  }
+}
+
+// A regular file with a member number is classed by the lookup, and any other is unrecognized.
+spec fn Finding.is_right(self, kind: Kind, store: Store, desk: Desk, answers: Answers) -> Bool {
+  name = names.file_name(@path)
+  if kind != :regular or desk.naming.number_in(name) is none {
+    return @class == :unrecognized(kind)
+  }
+
+  any probes: List<Probe> {
+    are_probes_for(probes, name, store, desk, answers) and @follows_from(probes)
+  }
+}
+
+// A hidden copy is only called harmless or different if that's how it compared with the first.
+spec fn Finding.has_earned_likeness(self) -> Bool {
+  match @class {
+    :hidden(first, :harmless) => @is_sure and have_same_bytes(_, @path, first) returned true
+    :hidden(first, :different) => @is_sure and have_same_bytes(_, @path, first) returned false
+    else => true
+  }
+}
+
 pub fn class_files(store: Store, desk: Desk, edit gaps: List<Gap>) -> List<Finding> {
   claim result.map(finding => finding.path) == store.files.keys()
+  claim any answers: Answers {
+    every finding in result {
+      store.files.get(finding.path) is some(kind) and finding.is_right(kind, store, desk, answers)
+    }
+  }
+
+  claim every finding in result { finding.has_earned_likeness() }
+
+  // No form has two reachable copies, however the disk changes or fails.
+  claim every one in result {
+    every other in result {
+      if one.class is :reachable(_) and other.class is :reachable(_) and one.path != other.path {
+        names.file_name(one.path) != names.file_name(other.path)
+      }
+    }
+  }
 
   var findings = List<Finding>(), answers: Answers = Map()
   for path, kind in store.files {
+    invariant every finding in findings {
+      store.files.get(finding.path) is some(its) and finding.is_right(its, store, desk, answers)
+    }
+
+    invariant every finding in findings { finding.has_earned_likeness() }
+
     findings.push(class_file(store, desk, path, kind, edit answers, edit gaps))
   }
 
@@ -52,30 +123,48 @@ fn class_file(
   edit gaps: List<Gap>,
 ) -> Finding {
   claim result.path == path
+  claim result.is_right(kind, store, desk, answers)
+  claim result.has_earned_likeness()
+  claim keeps_answers(old answers, answers)
 
   name = names.file_name(path)
   (:regular, some(number)) = (kind, desk.naming.number_in(name))
     else return Finding { path, class: :unrecognized(kind) }
 
-  places = desk.schemes.map(scheme => scheme.path_for(number, name))
-  probes = places.map(place => if place is some(at) {
-    store.probe(at, edit answers, edit gaps)
-  } else {
-    :no_file
-  })
-
+  probes = probe_places(store, desk, number, name, edit answers, edit gaps)
   class_form(store, path, probes, edit gaps)
 }
 
-fn class_form(store: Store, path: Str, probes: [Probe], edit gaps: List<Gap>) -> Finding {
-  claim result.path == path
-  claim (result.class is :reachable(_)) == lookup.finds_first(probes, path)
-  claim if result.class is :hidden(first, :harmless) {
-    result.is_sure
-      and lookup.finds_first(probes, first)
-      and first != path
-      and have_same_bytes(_, path, first) returned true
+fn probe_places(
+  store: Store,
+  desk: Desk,
+  number: MemberNumber,
+  name: Str,
+  edit answers: Answers,
+  edit gaps: List<Gap>,
+) -> List<Probe> {
+  proved require desk.naming.number_in(name) == number
+
+  claim are_probes_for(result, name, store, desk, answers)
+  claim keeps_answers(old answers, answers)
+
+  var probes = List<Probe>()
+  for scheme in desk.schemes {
+    probes.push(match scheme.path_for(number, name) {
+      some(place) => store.probe(place, edit answers, edit gaps)
+      none => :no_file
+    })
   }
+
+  probes
+}
+
+fn class_form(store: Store, path: Str, probes: List<Probe>, edit gaps: List<Gap>) -> Finding {
+  claim result.path == path
+  claim result.follows_from(probes)
+  claim result.has_earned_likeness()
+  claim (result.class is :reachable(_)) == lookup.finds_first(probes, path)
+  claim if result.class is :hidden(first, _) { lookup.finds_first(probes, first) and first != path }
 
   placement = lookup.place(path, probes)
   is_sure = placement.is_sure(probes)
