@@ -60,7 +60,30 @@ fn parse_schemes(sources: [Text]) -> List<Scheme> {
   sources.map(source => schemes.parse(source) catch mistake { fail BadScheme { source, mistake } })
 }
 
+spec fn holds_nothing_out_of_reach(class: survey.Class) -> Bool {
+  class is :reachable(_) | :hidden(_, :harmless) | :unrecognized(:link | :special)
+}
+
 fn run_survey(folder: Path, desk: Desk, options: SurveyOptions) -> Outcome {
+  // A survey that couldn't see everything says so.
+  claim if succeeds and result != :incomplete {
+    store.walk_saw_everything() and every survey.class_files(_, _, _) returned findings {
+      every finding in findings { finding.is_settled() }
+    }
+  }
+
+  // Otherwise, it's clean just if the desk can reach all that the store holds.
+  claim if succeeds and result != :incomplete {
+    any survey.class_files(_, _, _) returned findings {
+      result
+        == if every finding in findings { holds_nothing_out_of_reach(finding.class) } {
+          :clean
+        } else {
+          :needs_attention
+        }
+    }
+  }
+
   var gaps = List<Gap>()
   scanned = store.scan(folder, edit gaps)
   findings = survey.class_files(scanned, desk, edit gaps)
@@ -78,6 +101,8 @@ fn run_survey(folder: Path, desk: Desk, options: SurveyOptions) -> Outcome {
 }
 
 fn run_trial(folder: Path, naming: Naming, proposals: [Scheme], options: TrialOptions) -> Outcome {
+  claim if succeeds and result != :incomplete { store.walk_saw_everything() }
+
   var gaps = List<Gap>(), leaves_forms_out = false
   files = store.scan(folder, edit gaps).files
   numbers = crowding.numbers_of_forms(files, naming)

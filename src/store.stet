@@ -21,30 +21,51 @@ pub type Store {
   not_entered: Set<Text> = Set(),               // links, and folders that couldn't be listed
 }
 
+// Whether the walk listed every folder, and followed every link without finding more to survey.
+pub spec fn walk_saw_everything() -> Bool {
+  every Store.record(_, _, event) returned gap { gap is none and event is not :failed(_) }
+}
+
 pub fn scan(top: Path, edit gaps: List<Gap>) -> Store {
+  claim if succeeds and gaps.is_empty() { walk_saw_everything() }
+
   folder = io.Folder.open_to_read(top)
   var store = Store { root: "{io.real_path(top).trim_suffix("/")}/" }
   file_trees.walk_in(folder, entry => {
     path = system.decode_file_name(entry.relative_path)
-    match entry.event {
-      :found(:folder) | :leaving(..) => {}
-      :found(:file) => store.files[path] = :regular
-      :found(:link) => {
-        if store.gap_behind_link(path) is some(gap) { gaps.push(gap) }
-        store.files[path] = :link
-        store.not_entered.add(path)
-      }
-      :found(_) => store.files[path] = :special
-      :failed(reason) => {
-        gaps.push(:unreadable(io.error(store.system_path(path), reason)))
-        store.not_entered.add(path)
-      }
-    }
-
+    if store.record(path, entry.event) is some(gap) { gaps.push(gap) }
     :enter
   })
 
   store
+}
+
+// Notes what the walk met at this path, and returns anything there that it couldn't see.
+fn Store.record(edit self, path: Str, event: file_trees.WalkEvent) -> Gap? {
+  claim if event is :failed(_) { result is not none }
+  claim if event is :found(:link) and result is none {
+    any Store.follow(_, link) returned followed {
+      link == path
+        and if followed is some((:file | :folder, target)) { "{target}/".starts_with(@root) }
+    }
+  }
+
+  match event {
+    :found(:folder) | :leaving(..) => {}
+    :found(:file) => @files[path] = :regular
+    :found(:link) => {
+      @files[path] = :link
+      @not_entered.add(path)
+      return @gap_behind_link(path)
+    }
+    :found(_) => @files[path] = :special
+    :failed(reason) => {
+      @not_entered.add(path)
+      return :unreadable(io.error(@system_path(path), reason))
+    }
+  }
+
+  none
 }
 
 fn Store.gap_behind_link(self, link: Str) -> Gap? {
@@ -63,6 +84,10 @@ pub spec fn keeps_answers(earlier: Answers, later: Answers) -> Bool {
   }
 }
 
+pub spec fn are_all_known(answers: Answers) -> Bool {
+  every path: Text { answers.get(path) != :unknown }
+}
+
 // What the walk or the system found at this path, or none if the system has yet to be asked.
 pub spec fn Store.seen_at(self, path: Str, answers: Answers) -> Probe? {
   if not @was_walked_to(path) { return answers.get(path) }
@@ -74,6 +99,9 @@ pub spec fn Store.seen_at(self, path: Str, answers: Answers) -> Probe? {
 pub fn Store.probe(self, path: Str, edit answers: Answers, edit gaps: List<Gap>) -> Probe {
   claim @seen_at(path, answers) == result
   claim keeps_answers(old answers, answers)
+  claim if gaps.is_empty() {
+    (old gaps).is_empty() and if are_all_known(old answers) { are_all_known(answers) }
+  }
 
   if @was_walked_to(path) {
     return if @files.get(path) == :regular { :file(path) } else { :no_file }
@@ -106,6 +134,11 @@ fn Store.was_walked_to(self, path: Str) -> Bool {
 
 // Returns the kind and the absolute path of what a path leads to, or none if it leads nowhere.
 fn Store.follow(self, path: Str) -> (system.FileKind, Text)? {
+  claim if succeeds {
+    io.real_path never failed
+      and every io.stat(asked) failed e { e.reason == :invalid and not is_too_long(asked) }
+  }
+
   start = @system_path(path)
 
   // A path is invalid if its links form a loop or one of its names is too long, and then nobody can

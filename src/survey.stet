@@ -4,7 +4,7 @@ import ./contents
 import ./lookup { Probe }
 import ./names { MemberNumber, Naming }
 import ./schemes { Scheme }
-import ./store { Answers, Gap, Kind, Store, keeps_answers }
+import ./store { Answers, Gap, Kind, Store, are_all_known, keeps_answers }
 
 // How a hidden copy compares with the one that's found first.
 pub type Likeness = harmless | different | unchecked
@@ -81,6 +81,9 @@ spec fn Finding.has_earned_likeness(self) -> Bool {
   }
 }
 
+// Whether nothing that couldn't be read has any bearing on this finding.
+pub spec fn Finding.is_settled(self) -> Bool { @is_sure and @class is not :hidden(_, :unchecked) }
+
 pub fn class_files(store: Store, desk: Desk, edit gaps: List<Gap>) -> List<Finding> {
   claim result.map(finding => finding.path) == store.files.keys()
   claim any answers: Answers {
@@ -90,6 +93,9 @@ pub fn class_files(store: Store, desk: Desk, edit gaps: List<Gap>) -> List<Findi
   }
 
   claim every finding in result { finding.has_earned_likeness() }
+  claim if gaps.is_empty() {
+    (old gaps).is_empty() and every finding in result { finding.is_settled() }
+  }
 
   // No form has two reachable copies, however the disk changes or fails.
   claim every one in result {
@@ -107,6 +113,11 @@ pub fn class_files(store: Store, desk: Desk, edit gaps: List<Gap>) -> List<Findi
     }
 
     invariant every finding in findings { finding.has_earned_likeness() }
+    invariant if gaps.is_empty() {
+      (old gaps).is_empty()
+        and are_all_known(answers)
+        and every finding in findings { finding.is_settled() }
+    }
 
     findings.push(class_file(store, desk, path, kind, edit answers, edit gaps))
   }
@@ -126,6 +137,10 @@ fn class_file(
   claim result.is_right(kind, store, desk, answers)
   claim result.has_earned_likeness()
   claim keeps_answers(old answers, answers)
+  claim if gaps.is_empty() {
+    (old gaps).is_empty()
+      and if are_all_known(old answers) { are_all_known(answers) and result.is_settled() }
+  }
 
   name = names.file_name(path)
   (:regular, some(number)) = (kind, desk.naming.number_in(name))
@@ -147,6 +162,9 @@ fn probe_places(
 
   claim are_probes_for(result, name, store, desk, answers)
   claim keeps_answers(old answers, answers)
+  claim if gaps.is_empty() {
+    (old gaps).is_empty() and if are_all_known(old answers) { are_all_known(answers) }
+  }
 
   var probes = List<Probe>()
   for scheme in desk.schemes {
@@ -165,6 +183,9 @@ fn class_form(store: Store, path: Str, probes: List<Probe>, edit gaps: List<Gap>
   claim result.has_earned_likeness()
   claim (result.class is :reachable(_)) == lookup.finds_first(probes, path)
   claim if result.class is :hidden(first, _) { lookup.finds_first(probes, first) and first != path }
+  claim if gaps.is_empty() {
+    (old gaps).is_empty() and (probes.has(:unknown) or result.is_settled())
+  }
 
   placement = lookup.place(path, probes)
   is_sure = placement.is_sure(probes)
