@@ -57,6 +57,8 @@ table Outcome     | exit_code: u8 {
 type BadScheme { source: Text, mistake: schemes.Mistake }
 
 fn parse_schemes(sources: [Text]) -> List<Scheme> {
+  claim if succeeds { result.map(scheme => scheme.source) == sources }
+
   sources.map(source => schemes.parse(source) catch mistake { fail BadScheme { source, mistake } })
 }
 
@@ -103,6 +105,13 @@ fn run_survey(folder: Path, desk: Desk, options: SurveyOptions) -> Outcome {
 fn run_trial(folder: Path, naming: Naming, proposals: [Scheme], options: TrialOptions) -> Outcome {
   claim if succeeds and result != :incomplete { store.walk_saw_everything() }
 
+  // Each scheme is measured on the numbers just as they were read from the forms' names.
+  claim before crowding.measure(_, measured) {
+    any crowding.numbers_of_forms(_, its_naming) returned numbers {
+      its_naming == naming and numbers == measured
+    }
+  }
+
   var gaps = List<Gap>(), leaves_forms_out = false
   files = store.scan(folder, edit gaps).files
   numbers = crowding.numbers_of_forms(files, naming)
@@ -136,6 +145,13 @@ fn conclude(gaps: [Gap], needs_attention: Bool) -> Outcome {
 }
 
 fn run(options: Options) -> Outcome {
+  // A survey uses the naming and the schemes that were typed, in that order.
+  claim before survey.class_files(_, desk, _) {
+    options.command is :survey(_, sources, _)
+      and desk.schemes.map(scheme => scheme.source) == sources
+      and desk.naming == Naming { prefix: options.prefix, digit_counts: options.digits }
+  }
+
   naming = Naming { prefix: options.prefix, digit_counts: options.digits }
   match options.command {
     :survey(folder, sources, survey_options) =>

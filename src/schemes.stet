@@ -103,6 +103,8 @@ proof fn longer_number_spells_more(pieces: [Piece], short: MemberNumber, long: M
 
 // The scheme "." keeps every form at the top of the store.
 pub fn parse(source: Str) -> Scheme {
+  claim if succeeds { result.source == source }
+
   if source == "." { return Scheme { source, pieces: [] } }
   if source.split('/').any(name => name is "" | "." | "..") { fail Mistake.bad_folder_name }
 
