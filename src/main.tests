@@ -3,6 +3,7 @@ import file_details
 import sim
 import server/scenarios { CommandResult, main_host, run_command, write_file }
 import ./contents
+import ./model { Era, Eras, Folder, Model, Oddities, Scan, folder_for }
 
 fn with_tool(scene: fn()) { scenarios.run(main, autostart: false, scene) }
 
@@ -240,53 +241,79 @@ test "a run that can't start exits with 2" with scenarios {
   })
 }
 
-// The model's members differ only in their zeros, and their folders under `survey_command` are
-// written out by hand, in lookup order.
-table Member  | name_on_disk: Str | lookup_order: Str {
-  one_digit   | "7.pdf"           | ""
-  two_digits  | "07.pdf"          | "07/,"
-  four_digits | "0007.pdf"        | "07/,00/07/,"
+fn survey_by(eras: [Era]) -> CommandResult {
+  run_command("survey store --all {eras.map(era => era.source).join(" ")}")
 }
 
-table Folder | prefix: Str {
-  newest     | "07/"
-  middle     | "00/07/"
-  top        | ""
-  stray      | "7/"
-}
-
-data Scan { member: Member, folder: Folder, is_signed: Bool }
-
-fn Scan.path(self) -> Text { "{@folder.prefix}{@member.name_on_disk}" }
-
-fn model_line(file: Scan, disk: Map<Text, Scan>) -> Text {
-  path = file.path()
-  tried = file.member.lookup_order.split(',').map(prefix => "{prefix}{file.member.name_on_disk}")
-  first = tried.first_where(place => disk.has(place))
-    else return "misplaced\t{path}\tlost, the lookup finds no copy"
-
-  if not tried.has(path) { return "misplaced\t{path}\tthe lookup finds {first}" }
-  if first == path {
-    return "reachable\t{path}\tfound by scheme {Int(file.folder) + 1}"
-  }
-
-  if disk[first].is_signed != file.is_signed { return "hidden\t{path}\tdiffers from {first}" }
-  "hidden\t{path}\tharmless, same bytes as {first}"
-}
-
-test "a survey matches a simple model" (files: List<Scan>) with scenarios {
-  disk = Map.of(files, file => (file.path(), file))
-  expected = disk.map((_, file) => model_line(file, disk)).sorted()
-  is_clean = expected.all(line => line.contains("found by") or line.contains("harmless"))
+fn check_survey(disk: Model, eras: [Era]) {
+  expected = disk.survey(eras)
+  text = expected.join("\n")
+  by_scheme =
+    List.filled_by(eras.size, at => "{text.count("by scheme {at + 1}")} by scheme {at + 1}")
+  summary = """
+    {expected.size.with_noun("file", "files")}
+      {text.count("reachable")} reachable ({by_scheme.join(", ")})
+      {text.count("hidden")} hidden ({text.count("harmless")} harmless, {text.count("differs")} different, 0 unchecked)
+      {text.count("misplaced")} misplaced ({text.count("lost")} lost)
+      {text.count("unrecognized")} unrecognized
+    """
+  is_clean = not text.contains("misplaced") and not text.contains("differs")
   with_tool(() => {
-    io.make_folders("store")
-    for path, file in disk {
-      write_file("store/{path}", if file.is_signed { "x" } else { "_" })
-    }
+    disk.write_to_disk()
+    result = survey_by(eras)
+    lines = result.stdout.lines()
+    expect lines.filter(line => line.has('\t')).sorted().join("\n") == text
+    expect lines[expected.size..].first_items(5).join("\n") == summary
+    expect result.exit_code == if disk.has_link_out() { 3 } else if is_clean { 0 } else { 1 }
+  })
+}
 
-    result = run_command("{survey_command} --all")
-    expect result.stdout.lines().filter(line => line.has('\t')).sorted().join("\n")
-      == expected.join("\n")
-    expect result.exit_code == if is_clean { 0 } else { 1 }
+test "a survey matches a simple model" (scans: List<Scan>) with scenarios {
+  check_survey(Model(scans, []), [:last_two, :first_four, :flat])
+}
+
+test "a survey matches the model with links, and schemes in any order" (
+  scans: List<Scan>,
+  oddities: Oddities,
+  eras: Eras,
+) with scenarios {
+  check_survey(Model(scans, oddities), eras)
+}
+
+test "a trial matches the model" (scans: List<Scan>, oddities: Oddities, era: Era) with scenarios {
+  disk = Model(scans, oddities)
+  forms = disk.forms()
+  members = Set.of(forms.map(form => form.number)).size.with_noun("member", "members")
+  folders = forms.map(form => folder_for(era, form))
+  expected = Folder.all.filter(folder => folders.has(folder)).map(folder => {
+    name = if folder == :top { "." } else { folder.prefix.trim_suffix("/") }
+    "{name} ({folders.count(other => other == folder)})"
+  })
+
+  with_tool(() => {
+    disk.write_to_disk()
+    result = run_command("trial store {era.source} --top 9")
+    lines = result.stdout.lines()
+    expect lines[0].starts_with("{forms.size.with_noun("form", "forms")} of {members},")
+    listed = lines.filter_map(line => line.strip_prefix("  most forms: "))
+    expect listed.flat_map(line => line.split_text(", ").list()).sorted().join(", ")
+      == expected.sorted().join(", ")
+    expect result.exit_code
+      == if disk.has_link_out() { 3 } else if folders.has(none) { 1 } else { 0 }
+  })
+}
+
+test "a failing disk never changes a report without saying so" (
+  scans: List<Scan>,
+  oddities: Oddities,
+  eras: Eras,
+) with scenarios {
+  with_tool(() => {
+    Model(scans, oddities).write_to_disk()
+    truth = survey_by(eras)
+    calls_before_failure = Sim.below(120)
+    main_host().edit_disk(disk => { disk.failing_calls = [calls_before_failure] })
+    result = survey_by(eras)
+    expect result == truth or (result.exit_code is 2 | 3 and not result.stderr.is_empty())
   })
 }

@@ -1,0 +1,167 @@
+// A simple model of a store with links, for main.tests. It uses none of the program's code.
+import file_details
+import io
+
+// The members differ only in their zeros, and one of them has two forms.
+pub table Form | file_name: Str | number: Str {
+  one_digit    | "7.pdf"        | "7"
+  two_digits   | "07.pdf"       | "07"
+  four_digits  | "0007.pdf"     | "0007"
+  second_form  | "0007-w4.pdf"  | "0007"
+}
+
+pub table Folder | prefix: Str {
+  top            | ""
+  one_digit      | "7/"
+  two_digits     | "07/"
+  four_digits    | "0007/"
+  nested         | "00/07/"
+  outside        | "/here/store2/"
+}
+
+pub table Era  | source: Str {
+  flat         | "."
+  last_two     | `{last:2}`
+  first_four   | `{first:2}/{first:3-4}`
+  whole_number | `{number}`
+}
+
+pub table folder_for(era: Era, form: Form) -> Folder? {
+  :flat         | _                         => :top
+  :last_two     | :one_digit                => none
+  :last_two     | _                         => :two_digits
+  :first_four   | :one_digit or :two_digits => none
+  :first_four   | _                         => :nested
+  :whole_number | :one_digit                => :one_digit
+  :whole_number | :two_digits               => :two_digits
+  :whole_number | _                         => :four_digits
+}
+
+pub type Eras = List<Era> where 1 <= it.size <= 5
+
+pub data Place { folder: Folder, form: Form }
+
+fn Place.path(self) -> Text { "{@folder.prefix}{@form.file_name}" }
+
+pub data Scan { place: Place, is_signed: Bool }
+
+// What a store may hold besides scans. Each replaces whatever was in its place.
+pub type Oddity =
+  | pipe(Place)
+  | link_to_copy(Place, to: Folder)
+  | link_to_any_form(Place, to: Place)
+  | link_to_folder(Folder, to: Folder)
+
+// More would leave few of the scans standing.
+pub type Oddities = List<Oddity> where it.size <= 6
+
+type Entry = scan(is_signed: Bool) | pipe | link(Place)
+
+pub type Model { entries: Map<Place, Entry>, folder_links: Map<Folder, Folder> }
+
+pub fn Model.new(scans: [Scan], oddities: [Oddity]) -> Model {
+  var entries = Map.of(scans, scan => (scan.place, Entry.scan(scan.is_signed)))
+  var folder_links = Map<Folder, Folder>()
+  for oddity in oddities {
+    match oddity {
+      :pipe(place) => entries[place] = :pipe
+      :link_to_copy(place, folder) => entries[place] = :link(Place { ..place, folder })
+      :link_to_any_form(place, target) => entries[place] = :link(target)
+      :link_to_folder(:top | :outside, _) => {}
+      :link_to_folder(folder, target) => folder_links[folder] = target
+    }
+  }
+
+  entries.retain((place, _) => not folder_links.has(place.folder))
+  Model { entries, folder_links }
+}
+
+// Returns the path from the working folder, /here.
+fn on_disk(path: Str) -> Text {
+  (path.strip_prefix("/here/") else "store/{path}").trim_suffix("/")
+}
+
+fn make_link(here: io.Folder, path: Str, target: Str) {
+  up = "../".repeat(path.count("/"))
+  file_details.make_symlink_below(here, path, "{up}{target}")
+}
+
+pub fn Model.write_to_disk(self) {
+  here = io.Folder.open_to_edit(".")
+  here.make_folders("store/00")
+  for folder in Folder.all {
+    match @folder_links.get(folder) {
+      some(target) => make_link(here, on_disk(folder.prefix), on_disk(target.prefix))
+      none => here.make_folders(on_disk(folder.prefix))
+    }
+  }
+
+  for place, entry in @entries {
+    path = on_disk(place.path())
+    match entry {
+      :scan(is_signed) => here.save(path, if is_signed { "x" } else { "_" })
+      :pipe => {
+        file_details.make_pipe("pipe", 0o600)
+        here.rename("pipe", path)
+      }
+      :link(target) => make_link(here, path, on_disk(target.path()))
+    }
+  }
+}
+
+const max_links = 40  // Linux follows no more than this in one path.
+
+// Returns where the scan is that opening this place would give.
+fn Model.open(self, start: Place) -> Place? {
+  var place = start
+  for _ in 0..=max_links {
+    match (@folder_links.get(place.folder), @entries.get(place)) {
+      (some(folder), _) => place.folder = folder
+      (none, some(:link(target))) => place = target
+      (none, some(:scan(_))) => return place
+      else => return none
+    }
+  }
+
+  none
+}
+
+pub fn Model.has_link_out(self) -> Bool {
+  @folder_links.any((_, target) => target == :outside)
+    or @entries.any((place, _) => place.folder != :outside and @open(place)?.folder == :outside)
+}
+
+// Returns the line for each file in the store, sorted.
+pub fn Model.survey(self, eras: [Era]) -> List<Text> {
+  places = @entries.keys().filter(place => place.folder != :outside)
+  var lines = places.map(place => @line_for(place, eras))
+  for folder, _ in @folder_links {
+    lines.push("unrecognized\t{folder.prefix.trim_suffix("/")}\ta symbolic link")
+  }
+
+  lines.sorted()
+}
+
+fn Model.line_for(self, place: Place, eras: [Era]) -> Text {
+  path = place.path()
+  if @entries[place] is :link(_) { return "unrecognized\t{path}\ta symbolic link" }
+  if @entries[place] is :pipe { return "unrecognized\t{path}\ta pipe, a socket or a device" }
+
+  tried = eras.map(era => @open(Place { ..place, folder: try folder_for(era, place.form) }))
+  for position, found in tried {
+    first = found else continue
+    if first == place { return "reachable\t{path}\tfound by scheme {position + 1}" }
+    if not tried.has(place) { return "misplaced\t{path}\tthe lookup finds {first.path()}" }
+    if @entries[first] != @entries[place] { return "hidden\t{path}\tdiffers from {first.path()}" }
+    return "hidden\t{path}\tharmless, same bytes as {first.path()}"
+  }
+
+  "misplaced\t{path}\tlost, the lookup finds no copy"
+}
+
+// Returns the forms that have a scan in the store.
+pub fn Model.forms(self) -> List<Form> {
+  Form.all.filter(form => @entries.any((place, entry) => {
+    place.form == form and place.folder != :outside and entry is :scan(_)
+  }))
+}
