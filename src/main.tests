@@ -75,6 +75,26 @@ test "a survey that's locked out of a folder says what it isn't sure of" with sc
   })
 }
 
+test "an unreadable first copy is reported once, and leaves the others unchecked" with scenarios {
+  stdout = """
+    hidden\t00/42/0042.pdf\tnot compared with 42/0042.pdf
+    hidden\t0042.pdf\tnot compared with 42/0042.pdf
+    3 files
+      1 reachable (1 by scheme 1, 0 by scheme 2, 0 by scheme 3)
+      2 hidden (0 harmless, 0 different, 2 unchecked)
+      0 misplaced (0 lost)
+      0 unrecognized
+    INCOMPLETE: 1 place couldn't be examined
+
+    """
+  stderr = "buckets: couldn't read \"/here/store/42/0042.pdf\": access is denied\n"
+  with_tool(() => {
+    for folder in ["42/", "00/42/", ""] { write_file("store/{folder}0042.pdf", "signed") }
+    file_details.chmod("store/42/0042.pdf", 0)
+    expect run_command(survey_command) == CommandResult { exit_code: 3, stdout, stderr }
+  })
+}
+
 test "links that stay in the store or lead nowhere, and pipes, leave it clean" with scenarios {
   stdout = """
     unrecognized\t0042.pdf\ta symbolic link

@@ -69,3 +69,9 @@ test "a folder that can't be read isn't taken for an empty one" {
   expect gaps == [:unreadable(io.Error { path: "/here/store/old", reason: :denied })]
   expect store.probe("old/01.pdf", edit answers, edit gaps) == :unknown
 }
+
+test "a path's length is counted in the bytes that the system gets" {
+  byte = each("a", system.decode_file_name([0xe9]))
+  expect not is_too_long(system.any_path("/{byte.repeat(4094)}"))
+  expect is_too_long(system.any_path("/{byte.repeat(4095)}"))
+}
