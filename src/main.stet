@@ -77,12 +77,8 @@ fn run_survey(folder: Path, desk: Desk, options: SurveyOptions) -> Outcome {
   // Otherwise, it's clean just if the desk can reach all that the store holds.
   claim if succeeds and result != :incomplete {
     any survey.class_files(_, _, _) returned findings {
-      result
-        == if every finding in findings { holds_nothing_out_of_reach(finding.class) } {
-          :clean
-        } else {
-          :needs_attention
-        }
+      is_clean = every finding in findings { holds_nothing_out_of_reach(finding.class) }
+      result == if is_clean { :clean } else { :needs_attention }
     }
   }
 

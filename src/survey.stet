@@ -108,6 +108,7 @@ pub fn class_files(store: Store, desk: Desk, edit gaps: List<Gap>) -> List<Findi
 
   var findings = List<Finding>(), answers: Answers = Map()
   for path, kind in store.files {
+    // Answers are only ever added, so a finding stays right by the later ones.
     invariant every finding in findings {
       store.files.get(finding.path) is some(its) and finding.is_right(its, store, desk, answers)
     }
