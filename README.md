@@ -71,12 +71,15 @@ scheme {first:2}/{first:3-4}
 
 ## What's proved, and what's tested
 - **No file is changed.** The compiler checks that the program's only file operations are reads.
-- **Each file that the scan lists gets exactly one class,** and the four totals add up. That the scan lists every file is only tested.
-- **Given what's at each scheme's place, a copy is reachable, hidden or misplaced just as defined above,** and only one is reachable. Unless it's marked unsure, its class holds whatever the unreadable places contain. Finding what's at those places, including through links, is only tested.
-- **Leading zeros are kept.** The number is every digit at its place in the name, and a scheme's fields copy exactly the digits that they name. Parsing a scheme, and joining its folder to the name, are only tested.
-- **A hidden copy is called harmless only after its comparison with the first copy has passed,** and two open files pass only if all their bytes are equal, provided that neither changes meanwhile. Their sizes and times are checked for that on every comparison. That the right two files are opened is only tested.
-- **A trial counts each of its forms once, in its own folder or as having none.** Merging copies into one form, the counts of subfolders and the statistics are only tested.
+- **Each file that the scan lists gets exactly one class,** and the four totals add up. It's unrecognized just when it isn't a regular file or its name has no member number. That the scan lists every file, with its right kind, is only tested.
+- **Any other file is reachable, hidden or misplaced just as defined above,** by what was seen at each scheme's place, in the order that the schemes were typed. Unless it's marked unsure, its class holds whatever the unreadable places contain. Finding what's at a place behind a link or an unreadable folder is only tested.
+- **No form has two reachable copies,** however the disk changes or fails during the survey.
+- **Leading zeros are kept,** from a file's name to the paths that a survey tries and the folders that a trial counts. The number is every digit at its place in the name, and a scheme's fields copy exactly the digits that they name. A scheme with `{number}` never puts 42 and 042 in one folder. Parsing a scheme's text into its fields is only tested.
+- **A hidden copy is called harmless only if it and the first copy were both opened, and all their bytes were equal.** It's said to differ only if they weren't. That supposes that neither changes while it's read, so both files' sizes and modification times are checked around every comparison. A write that leaves those as they were would be missed. Joining a file's path to the store's, to open it, is only tested.
+- **A survey is incomplete if anything went unseen:** the walk reported a failure, a link couldn't be followed or led to a file or folder outside the store, a class is unsure, or a hidden copy is unchecked. The first two hold for a trial too. That the walk reports all that it couldn't read, and that a run is incomplete only when something went unseen, are only tested.
+- **A complete survey is clean just when every file is reachable, a harmless copy, a link or a special file.**
+- **A trial counts each form that the scan lists once,** however many copies it has, in its own folder or as having none. The counts of members and subfolders, the statistics and whether a trial needs attention are only tested.
 
-The wording of the reports and the exit codes are only tested, as is the noticing of what couldn't be read. The tests include a simple model on generated stores, a disk that fails at each call in turn, and scripts on a real disk.
+The proofs stop before anything is printed. The reports' lines, and the number that each outcome exits with, are only tested. The tests include a simple model on generated stores with links, pipes and schemes in any order, a disk that fails at each call in turn, a copy or a link that's changed before each call in turn, and scripts on a real disk.
 
-Measured by hand with a warm cache, a survey of a million files, with 100,000 pairs of 2 KB copies, took 1.4 s and 180 MB.
+Measured by hand with a warm cache, a survey of a million files, with 100,000 pairs of 2 KB copies, took 1.8 s and 180 MB. With every form behind a link, it took 5.5 s and 300 MB.
