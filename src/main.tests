@@ -75,6 +75,19 @@ test "a survey that's locked out of a folder says what it isn't sure of" with sc
   })
 }
 
+test "a form isn't reachable for sure in a folder that can only be listed" with scenarios {
+  with_tool(() => {
+    write_file("store/42/0042.pdf", "signed")
+    file_details.chmod("store/42", 0o444)
+    result = run_command(survey_command)
+    expect result.exit_code == 3
+    expect result.stdout.starts_with("misplaced\t42/0042.pdf\tunsure: lost")
+    expect result.stderr.starts_with(
+      "buckets: couldn't read \"/here/store/42\": access is denied\n"
+    )
+  })
+}
+
 test "an unreadable first copy is reported once, and leaves the others unchecked" with scenarios {
   stdout = """
     hidden\t00/42/0042.pdf\tnot compared with 42/0042.pdf
