@@ -350,3 +350,22 @@ test "a failing disk never changes a report without saying so" (
     expect result == truth or (result.exit_code is 2 | 3 and not result.stderr.is_empty())
   })
 }
+
+test "whatever a folder's mode, a sure line is true, and the lookup gets to a reachable file" (
+  scans: List<Scan>,
+  eras: Eras,
+  locked: Folder,
+) with scenarios {
+  disk = Model(scans, [])
+  truth = disk.survey(eras)
+  with_tool(() => {
+    disk.write_to_disk()
+    locked.set_mode(each(0o000, 0o111, 0o444, 0o555))
+    for line in survey_by(eras).stdout.lines() {
+      [class, path, reason] = line.split('\t').list() else continue
+      if reason.starts_with("unsure") or reason.starts_with("not compared") { continue }
+      expect truth.has(line)
+      if class == "reachable" { expect io.exists(system.any_path("store/{path}")) }
+    }
+  })
+}

@@ -109,6 +109,10 @@ pub fn Model.write_to_disk(self) {
   }
 }
 
+pub fn Folder.set_mode(self, mode: Int) {
+  file_details.set_metadata(io.Folder.open_to_edit("."), on_disk(@prefix), mode)
+}
+
 const max_links = 40  // Linux follows no more than this in one path.
 
 // Returns where the scan is that opening this place would give.
