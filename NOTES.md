@@ -24,7 +24,7 @@
 - A hidden copy that couldn't be compared is "unchecked", and never harmless.
 - If a place in the lookup can't be examined, files are classed as if it were empty. Where that could matter, the reason begins with `unsure:`, and the file is listed even if it's reachable.
 - A misplaced form is "lost" if the lookup finds no copy of it. Otherwise its line names the copy that's found, but the two aren't compared.
-- A file is opened only to compare it, so "reachable" says nothing about its permissions.
+- A file is opened only to compare it, so "reachable" says nothing about its own permissions. A folder that can be listed but not searched counts as one that can't be examined.
 - A survey describes the store as the walk saw it, and may miss a form that's filed or moved meanwhile. Each place is looked up once, so all of a form's copies are classed by the same answer, even if a link changes or fails for a moment.
 - Files are listed folder by folder, in byte order of their names. In a listed path, each byte of a backslash, a control character or invalid UTF-8 is printed as `\xhh`.
 - A trial includes misplaced forms, and its statistics cover only the folders that would hold a form.

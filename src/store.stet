@@ -5,6 +5,7 @@ import file_trees
 import io
 import system
 import ./lookup { Probe }
+import ./names
 
 const max_path_bytes = 4095  // This is Linux's PATH_MAX, less the zero that ends a path.
 
@@ -18,7 +19,7 @@ pub type Gap = unreadable(io.Error) | leaves_store(link: Text, target: Text)
 pub type Store {
   root: Text,                                   // absolute, with no links, and ending in a slash
   pub readonly files: Map<Text, Kind> = Map(),  // everything but the folders
-  not_entered: Set<Text> = Set(),               // links, and folders that couldn't be listed
+  not_entered: Set<Text> = Set(),               // links, and folders that couldn't be examined
 }
 
 // Whether the walk listed every folder, and followed every link without finding more to survey.
@@ -31,13 +32,29 @@ pub fn scan(top: Path, edit gaps: List<Gap>) -> Store {
 
   folder = io.Folder.open_to_read(top)
   var store = Store { root: "{io.real_path(top).trim_suffix("/")}/" }
+  var is_new_folder = false
   file_trees.walk_in(folder, entry => {
     path = system.decode_file_name(entry.relative_path)
+
+    // A folder may let its names be listed but not looked up, so its first file is tried.
+    if entry.event is :found(kind) {
+      if is_new_folder and kind != :folder and failure_to_look_up(entry) is some(reason) {
+        if store.record(names.parent_folder(path), :failed(reason)) is some(gap) { gaps.push(gap) }
+      }
+
+      is_new_folder = kind == :folder
+    }
+
     if store.record(path, entry.event) is some(gap) { gaps.push(gap) }
     :enter
   })
 
   store
+}
+
+fn failure_to_look_up(entry: file_trees.WalkEntry) -> system.FsError? {
+  _ = file_trees.metadata_of(entry) catch e { return e.reason }
+  none
 }
 
 // Notes what the walk met at this path, and returns anything there that it couldn't see.

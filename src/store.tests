@@ -70,6 +70,16 @@ test "a folder that can't be read isn't taken for an empty one" {
   expect store.probe("old/01.pdf", edit answers, edit gaps) == :unknown
 }
 
+test "a folder that can only be listed is a gap, even if a subfolder comes first in it" {
+  if each(true, false) { io.make_folders("store/old/00") }
+  file_details.chmod("store/old", 0o444)
+  var gaps = List<Gap>(), answers: Answers = Map()
+  store = scan("store", edit gaps)
+  expect gaps.has(:unreadable(io.Error { path: "/here/store/old", reason: :denied }))
+  expect store.files.has("old/01.pdf")
+  expect store.probe("old/01.pdf", edit answers, edit gaps) == :unknown
+}
+
 test "a path's length is counted in the bytes that the system gets" {
   byte = each("a", system.decode_file_name([0xe9]))
   expect not is_too_long(system.any_path("/{byte.repeat(4094)}"))
