@@ -199,6 +199,29 @@ test "a copy that's written during the comparison isn't called harmless" with sc
   })
 }
 
+// Changes a file and then puts its modification time back, as `cp -p` and `rsync -t` can.
+fn keeping_time(path: Path, change: fn() fails io.Error) {
+  before = file_details.metadata(path, follow: false) else panic("the test made this file")
+  change()
+  file_details.set_times(path, before.modified, before.accessed)
+}
+
+test "a write during the comparison is noticed though it puts the file's time back" with scenarios {
+  middle = "-".repeat(contents.default_chunk_bytes)
+  with_tool(() => {
+    results = survey_during(
+      () => {
+        write_file("store/42/0042.pdf", "A{middle}y")
+        write_file("store/0042.pdf", "A{middle}x")
+      },
+      () => keeping_time("store/0042.pdf", () => write_file("store/0042.pdf", "B{middle}y")),
+    )
+
+    for result in results { expect result.exit_code is 1 | 3 }
+    expect results.any(result => result.exit_code == 3)
+  })
+}
+
 fn point_link_at(target: Path) {
   io.remove("store/42")
   file_details.make_symlink(target, "store/42")
