@@ -222,6 +222,34 @@ test "a write during the comparison is noticed though it puts the file's time ba
   })
 }
 
+test "whatever is written to a copy, its verdict was true before the write or after it"
+    with scenarios {
+  middle = "-".repeat(contents.default_chunk_bytes)
+  same = "A{middle}y"
+  texts = [same, "A{middle}x", "B{middle}y"]
+  (old_text, new_text) = (each(texts), each(texts))
+  written: Path = if each(true, false) { "store/42/0042.pdf" } else { "store/0042.pdf" }
+  keeps_time = each(true, false)
+  with_tool(() => {
+    results = survey_during(
+      () => {
+        for path in ["store/42/0042.pdf", "store/0042.pdf"] { write_file(path, same) }
+        write_file(written.display(), old_text)
+      },
+      () => if keeps_time {
+        keeping_time(written, () => write_file(written.display(), new_text))
+      } else {
+        write_file(written.display(), new_text)
+      },
+    )
+
+    for result in results {
+      if result.stdout.contains("\tharmless") { expect old_text == same or new_text == same }
+      if result.stdout.contains("\tdiffers") { expect old_text != same or new_text != same }
+    }
+  })
+}
+
 fn point_link_at(target: Path) {
   io.remove("store/42")
   file_details.make_symlink(target, "store/42")
