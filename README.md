@@ -75,7 +75,7 @@ scheme {first:2}/{first:3-4}
 - **Any other file is reachable, hidden or misplaced just as defined above,** by what was seen at each scheme's place, in the order that the schemes were typed. Unless it's marked unsure, its class holds whatever the unreadable places contain. Finding what's at a place behind a link or an unreadable folder is only tested.
 - **No form has two reachable copies,** however the disk changes or fails during the survey.
 - **Leading zeros are kept,** from a file's name to the paths that a survey tries and the folders that a trial counts. The number is every digit at its place in the name, and a scheme's fields copy exactly the digits that they name. A scheme with `{number}` never puts 42 and 042 in one folder. Parsing a scheme's text into its fields is only tested.
-- **A hidden copy is called harmless only if it and the first copy were both opened, and all their bytes were equal.** It's said to differ only if they weren't. That supposes that neither changes while it's read, so both files' sizes and modification times are checked around every comparison. A write that leaves those as they were would be missed. Joining a file's path to the store's, to open it, is only tested.
+- **A hidden copy is called harmless only if it and the first copy were both opened, and all their bytes were equal.** It's said to differ only if they weren't. That supposes that neither changes while it's read, so both files' sizes, modification times and change times are checked around every comparison. A write that moves none of those would be missed: one through a memory mapping, one already under way, or one within a tick of the disk's clock of the last. Joining a file's path to the store's, to open it, is only tested.
 - **A survey is incomplete if anything went unseen:** the walk reported a failure, a link couldn't be followed or led to a file or folder outside the store, a class is unsure, or a hidden copy is unchecked. The first two hold for a trial too. That the walk reports all that it couldn't read, and that a run is incomplete only when something went unseen, are only tested.
 - **A complete survey is clean just when every file is reachable, a harmless copy, a link or a special file.**
 - **A trial counts each form that the scan lists once,** however many copies it has, in its own folder or as having none. The counts of members and subfolders, the statistics and whether a trial needs attention are only tested.

@@ -4,6 +4,7 @@ import ./contents
 import ./lookup { Probe }
 import ./names { MemberNumber, Naming }
 import ./schemes { Scheme }
+import ./stamps
 import ./store { Answers, Gap, Kind, Store, are_all_known, keeps_answers }
 
 // How a hidden copy compares with the one that's found first.
@@ -225,18 +226,26 @@ spec fn were_compared(store: Store, hidden: Str, first: Str, are_same: Bool) -> 
 }
 
 spec fn was_unchanged(name: Str) -> Bool {
-  any io.File.fail_if_changed(file, _) returned _ { file.name == name }
+  any stamps.stamp_of(stamped) returned stamp {
+    any stamps.fail_if_changed(checked, since) returned _ {
+      stamped.name == name and checked.name == name and since == stamp
+    }
+  }
 }
 
 // The desk may be at work, so this fails if either file is written while it's being read.
 fn have_same_bytes(store: Store, hidden: Str, first: Str) -> Bool {
   claim if succeeds { were_compared(store, hidden, first, result) }
 
-  // Both checks for a write begin before the comparison, and end after it.
-  claim before io.File.fail_if_changed(_, _) { contents.are_equal never called }
-  claim before contents.are_equal(_, _, _) { io.File.fail_if_changed never returned _ }
+  // Both files are stamped before the comparison, and checked after it.
+  claim before stamps.stamp_of(_) { contents.are_equal never called }
+  claim before contents.are_equal(_, _, _) { stamps.fail_if_changed never called }
 
   one = store.open(hidden)
   other = store.open(first)
-  one.fail_if_changed(() => other.fail_if_changed(() => contents.are_equal(one, other)))
+  (one_stamp, other_stamp) = (stamps.stamp_of(one), stamps.stamp_of(other))
+  are_same = contents.are_equal(one, other)
+  stamps.fail_if_changed(one, one_stamp)
+  stamps.fail_if_changed(other, other_stamp)
+  are_same
 }
