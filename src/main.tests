@@ -265,6 +265,31 @@ test "a link that's changed during a survey doesn't make two copies reachable" w
   })
 }
 
+test "a copy isn't compared with itself if a link to it replaces the first" with scenarios {
+  (link, target): (Path, Path) = if each(true, false) {
+    ("store/42/0042.pdf", "../0042.pdf")
+  } else {
+    ("store/42", ".")
+  }
+
+  with_tool(() => {
+    results = survey_during(
+      () => {
+        io.remove_tree("store")
+        write_file("store/42/0042.pdf", "a draft")
+        write_file("store/0042.pdf", "signed")
+      },
+      () => {
+        io.remove_tree(link)
+        file_details.make_symlink(target, link)
+      },
+    )
+
+    for result in results { expect not result.stdout.contains("\tharmless") }
+    expect results.any(result => result.stdout.contains("\tnot compared with 42/0042.pdf"))
+  })
+}
+
 test "a trial reports on each scheme, and on forms that it has no folder for" with scenarios {
   stdout = """
     4 forms of 3 members, among 8 files
