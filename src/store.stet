@@ -1,6 +1,5 @@
 // The store as it is on the disk. One walk lists every file, and most lookups are answered from
 // that list. The system is asked only about paths that the walk couldn't follow.
-import file_details
 import file_trees
 import io
 import system
@@ -170,17 +169,21 @@ fn Store.follow(self, path: Str) -> (system.FileKind, Text)? {
 
 fn is_too_long(path: Path) -> Bool { system.raw_name_bytes(path.display()).size > max_path_bytes }
 
+// Opens a file that the walk or a probe found. Its path had no links then, so this follows none: a
+// new one might lead to another copy, which would be compared with itself.
 pub fn Store.open(self, path: Str) -> io.File {
   claim if succeeds {
-    any file_details.open_regular_file(opened) returned file {
-      opened == @system_path(path) and file.name == result.name
+    any io.Folder.open(_, opened) returned file {
+      opened == @absolute(path).trim_prefix("/") and file.name == result.name
     }
   }
 
-  file_details.open_regular_file(@system_path(path))
+  io.Folder.open_to_read("/").open(@absolute(path).trim_prefix("/"))
+}
+
+fn Store.absolute(self, path: Str) -> Text {
+  if path.starts_with("/") { path } else { "{@root}{path}" }
 }
 
 // This isn't confined to the store, because the desk's software follows links wherever they lead.
-fn Store.system_path(self, path: Str) -> Path {
-  system.any_path(if path.starts_with("/") { path } else { "{@root}{path}" })
-}
+fn Store.system_path(self, path: Str) -> Path { system.any_path(@absolute(path)) }
