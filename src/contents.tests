@@ -22,3 +22,11 @@ test "a file isn't equal to its own beginning" {
   part = whole[..each(0..9)]
   expect not compare(whole, part) and not compare(part, whole)
 }
+
+test "a wrong size doesn't decide a comparison" {
+  for size in [0, 0] { Disk.size.answer_next(:ok(size)) }
+  expect not compare("", "signed")
+
+  for size in [6, 4096] { Disk.size.answer_next(:ok(size)) }
+  expect compare("signed", "signed")
+}
