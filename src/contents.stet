@@ -22,6 +22,9 @@ pub fn are_equal(
   claim never uses files except [files.read]
   claim if succeeds { is_verdict_on(one.name, other.name, result) }
 
+  // The verdict has to follow from the reads alone, since some disks report a wrong size.
+  claim io.File.size never called
+
   size = one.size()
   if other.size() != size { return false }
 
