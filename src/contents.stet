@@ -1,7 +1,8 @@
 // Compares files byte for byte, without holding either one in memory.
 import io
 
-pub const default_chunk_bytes = 128 * 1024
+// Each comparison clears two chunks, so larger ones would slow a store of small files.
+pub const default_chunk_bytes = 32 * 1024
 
 type ChunkBytes = Size where it > 0
 
@@ -25,26 +26,22 @@ pub fn are_equal(
   // The verdict has to follow from the reads alone, since some disks report a wrong size.
   claim io.File.size never called
 
-  size = one.size()
-  if other.size() != size { return false }
-
+  var our_chunk = List.filled(chunk_bytes, u8(0)), their_chunk = List.filled(chunk_bytes, u8(0))
   var at = 0
-  while at < size {
-    invariant 0 <= at <= size
+  loop {
+    invariant at >= 0 and our_chunk.size == chunk_bytes and their_chunk.size == chunk_bytes
     invariant every ours: List<u8> {
       every theirs: List<u8> {
         if io.holds(one.name, ours) and io.holds(other.name, theirs) {
-          ours.size == size and theirs.size == size and ours[..at] == theirs[..at]
+          at <= ours.size and at <= theirs.size and ours[..at] == theirs[..at]
         }
       }
     }
 
-    count = min(chunk_bytes, size - at)
-    our_chunk = one.read_exact(at, count) else fail one.error(:changed)
-    their_chunk = other.read_exact(at, count) else fail other.error(:changed)
-    if our_chunk != their_chunk { return false }
+    count = one.read_at(at, edit our_chunk)
+    if other.read_at(at, edit their_chunk) != count { return false }
+    if our_chunk[..count] != their_chunk[..count] { return false }
+    if count < chunk_bytes { return true }
     at += count
   }
-
-  true
 }

@@ -23,6 +23,7 @@ test "a file isn't equal to its own beginning" {
   expect not compare(whole, part) and not compare(part, whole)
 }
 
+// These sizes go unused, and stet notes that, for as long as the comparison doesn't ask for any.
 test "a wrong size doesn't decide a comparison" {
   for size in [0, 0] { Disk.size.answer_next(:ok(size)) }
   expect not compare("", "signed")
