@@ -133,6 +133,24 @@ test "links that stay in the store or lead nowhere, and pipes, leave it clean" w
   })
 }
 
+test "a hidden copy isn't harmless if it's the only copy of another form" with scenarios {
+  stdout = """
+    hidden\t0042.pdf\tsame bytes as 42/0042.pdf, but a link with another name leads here
+    unrecognized\t42/0042-w4.pdf\ta symbolic link
+    3 files
+      1 reachable (1 by scheme 1, 0 by scheme 2, 0 by scheme 3)
+      1 hidden (0 harmless, 0 different, 0 unchecked, 1 linked)
+      0 misplaced (0 lost)
+      1 unrecognized
+
+    """
+  with_tool(() => {
+    for path in ["store/42/0042.pdf", "store/0042.pdf"] { write_file(path, "signed") }
+    file_details.make_symlink("../0042.pdf", "store/42/0042-w4.pdf")
+    expect run_command(survey_command) == CommandResult { exit_code: 1, stdout }
+  })
+}
+
 test "a link that leaves the store or can't be followed makes a run incomplete" with scenarios {
   is_locked = each(true, false)
   stderr = if is_locked {
