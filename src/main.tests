@@ -407,6 +407,38 @@ test "a survey matches the model with links, and schemes in any order" (
   check_survey(Model(scans, oddities), eras)
 }
 
+fn check_removal_of_harmless_copies(disk: Model, eras: [Era]) {
+  // A survey doesn't see the links in a folder outside the store, and says that it's incomplete.
+  if disk.has_link_out() { return }
+
+  with_tool(() => {
+    disk.write_to_disk()
+    var cleared = copy disk
+    for line in survey_by(eras).stdout.lines() {
+      [_, path, reason] = line.split('\t').list() else continue
+      if reason.starts_with("harmless") { cleared.remove(path) }
+    }
+
+    expect cleared.served(eras) == disk.served(eras)
+  })
+}
+
+test "removing the harmless copies changes nothing that the desk gets" (
+  scans: List<Scan>,
+  oddities: Oddities,
+  eras: Eras,
+) with scenarios {
+  check_removal_of_harmless_copies(Model(scans, oddities), eras)
+}
+
+// A generated store seldom has a link to one of two equal copies.
+test "the harmless copies can be removed wherever a link leads, in a full store" with scenarios {
+  places = model.all_places()
+  scans = places.map(place => Scan { place, is_signed: true })
+  disk = Model(scans, [:link_to_any_form(each(places), each(places))])
+  check_removal_of_harmless_copies(disk, [:last_two, :first_four, :flat])
+}
+
 test "a trial matches the model" (scans: List<Scan>, oddities: Oddities, era: Era) with scenarios {
   disk = Model(scans, oddities)
   forms = disk.forms()

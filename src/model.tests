@@ -41,6 +41,10 @@ pub type Eras = List<Era> where 1 <= it.size <= 5
 
 pub data Place { folder: Folder, form: Form }
 
+pub fn all_places() -> List<Place> {
+  Folder.all.flat_map(folder => Form.all.map(form => Place { folder, form }))
+}
+
 fn Place.path(self) -> Text { "{@folder.prefix}{@form.file_name}" }
 
 pub data Scan { place: Place, is_signed: Bool }
@@ -55,7 +59,7 @@ pub type Oddity =
 // More would leave few of the scans standing.
 pub type Oddities = List<Oddity> where it.size <= 6
 
-type Entry = scan(is_signed: Bool) | pipe | link(Place)
+pub type Entry = scan(is_signed: Bool) | pipe | link(Place)
 
 pub type Model { entries: Map<Place, Entry>, folder_links: Map<Folder, Folder> }
 
@@ -129,6 +133,16 @@ fn Model.open(self, start: Place) -> Place? {
 
   none
 }
+
+// Returns what the desk would get for each form.
+pub fn Model.served(self, eras: [Era]) -> List<Entry?> {
+  Form.all.map(form => {
+    found = eras.filter_map(era => @open(Place { folder: try folder_for(era, form), form }))
+    @entries[try found.first()]
+  })
+}
+
+pub fn Model.remove(edit self, path: Str) { @entries.retain((place, _) => place.path() != path) }
 
 pub fn Model.has_link_out(self) -> Bool {
   @folder_links.any((_, target) => target == :outside)
