@@ -37,7 +37,7 @@ unrecognized	Thumbs.db	no member number in its name
 A file's line has its class, its path and a reason, with tabs between them. `--all` lists the reachable files too.
 
 - **reachable:** it's the first file that the lookup finds for its name.
-- **hidden:** a scheme leads to it, but an earlier one finds another copy.
+- **hidden:** a scheme leads to it, but an earlier one finds another copy. It's *harmless* if the two have the same bytes, unless a link with another name leads to it. Then it's counted as *linked*, since it may be another form's only copy.
 - **misplaced:** no scheme leads to it.
 - **unrecognized:** its name has no member number, or it isn't a regular file.
 
@@ -65,7 +65,7 @@ scheme {first:2}/{first:3-4}
 | Code | Meaning |
 |-|-|
 | 0 | Nothing needs attention. |
-| 1 | A survey found a misplaced form, a hidden copy that differs, or a regular file that it doesn't recognize. Or a proposed scheme has no folder for some form. |
+| 1 | A survey found a misplaced form, a hidden copy that differs or is linked, or a regular file that it doesn't recognize. Or a proposed scheme has no folder for some form. |
 | 2 | The command line is wrong, the store can't be opened, or the output was lost. |
 | 3 | The report is incomplete: something couldn't be read, or a link leaves the store. Standard error says what. |
 

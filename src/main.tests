@@ -377,14 +377,15 @@ fn check_survey(disk: Model, eras: [Era]) {
   text = expected.join("\n")
   by_scheme =
     List.filled_by(eras.size, at => "{text.count("by scheme {at + 1}")} by scheme {at + 1}")
+  linked = if text.contains("leads here") { ", {text.count("leads here")} linked" } else { "" }
   summary = """
     {expected.size.with_noun("file", "files")}
       {text.count("reachable")} reachable ({by_scheme.join(", ")})
-      {text.count("hidden")} hidden ({text.count("harmless")} harmless, {text.count("differs")} different, 0 unchecked)
+      {text.count("hidden")} hidden ({text.count("harmless")} harmless, {text.count("differs")} different, 0 unchecked{linked})
       {text.count("misplaced")} misplaced ({text.count("lost")} lost)
       {text.count("unrecognized")} unrecognized
     """
-  is_clean = not text.contains("misplaced") and not text.contains("differs")
+  is_clean = not text.contains("misplaced") and not text.contains("differs") and linked.is_empty()
   with_tool(() => {
     disk.write_to_disk()
     result = survey_by(eras)
@@ -432,11 +433,16 @@ test "removing the harmless copies changes nothing that the desk gets" (
 }
 
 // A generated store seldom has a link to one of two equal copies.
-test "the harmless copies can be removed wherever a link leads, in a full store" with scenarios {
+test "a full store is surveyed rightly, wherever a link in it leads" with scenarios {
   places = model.all_places()
   scans = places.map(place => Scan { place, is_signed: true })
   disk = Model(scans, [:link_to_any_form(each(places), each(places))])
-  check_removal_of_harmless_copies(disk, [:last_two, :first_four, :flat])
+  eras: List<Era> = [:last_two, :first_four, :flat]
+  if each(true, false) {
+    check_removal_of_harmless_copies(disk, eras)
+  } else {
+    check_survey(disk, eras)
+  }
 }
 
 test "a trial matches the model" (scans: List<Scan>, oddities: Oddities, era: Era) with scenarios {

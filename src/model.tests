@@ -160,6 +160,12 @@ pub fn Model.survey(self, eras: [Era]) -> List<Text> {
   lines.sorted()
 }
 
+fn Model.has_alias(self, place: Place) -> Bool {
+  @entries.any((other, _) => {
+    other.form != place.form and other.folder != :outside and @open(other) == place
+  })
+}
+
 fn Model.line_for(self, place: Place, eras: [Era]) -> Text {
   path = place.path()
   if @entries[place] is :link(_) { return "unrecognized\t{path}\ta symbolic link" }
@@ -171,6 +177,10 @@ fn Model.line_for(self, place: Place, eras: [Era]) -> Text {
     if first == place { return "reachable\t{path}\tfound by scheme {position + 1}" }
     if not tried.has(place) { return "misplaced\t{path}\tthe lookup finds {first.path()}" }
     if @entries[first] != @entries[place] { return "hidden\t{path}\tdiffers from {first.path()}" }
+    if @has_alias(place) {
+      return "hidden\t{path}\tsame bytes as {first.path()}, but a link with another name leads here"
+    }
+
     return "hidden\t{path}\tharmless, same bytes as {first.path()}"
   }
 

@@ -18,6 +18,7 @@ pub type Gap = unreadable(io.Error) | leaves_store(link: Text, target: Text)
 pub type Store {
   root: Text,                                   // absolute, with no links, and ending in a slash
   pub readonly files: Map<Text, Kind> = Map(),  // everything but the folders
+  pub readonly aliased: Set<Text> = Set(),      // files that a link with another name leads to
   not_entered: Set<Text> = Set(),               // links, and folders that couldn't be examined
 }
 
@@ -72,7 +73,7 @@ fn Store.record(edit self, path: Str, event: file_trees.WalkEvent) -> Gap? {
     :found(:link) => {
       @files[path] = :link
       @not_entered.add(path)
-      return @gap_behind_link(path)
+      return @record_target_of(path)
     }
     :found(_) => @files[path] = :special
     :failed(reason) => {
@@ -84,11 +85,16 @@ fn Store.record(edit self, path: Str, event: file_trees.WalkEvent) -> Gap? {
   none
 }
 
-fn Store.gap_behind_link(self, link: Str) -> Gap? {
+fn Store.record_target_of(edit self, link: Str) -> Gap? {
   followed = @follow(link) catch e { return :unreadable(e) }
   (kind, target) = try followed
-  if kind is not :file | :folder or "{target}/".starts_with(@root) { return none }
-  :leaves_store(link, target)
+  if kind is not :file | :folder { return none }
+  if not "{target}/".starts_with(@root) { return :leaves_store(link, target) }
+  if kind == :file and names.file_name(target) != names.file_name(link) {
+    @aliased.add(target.trim_prefix(@root))
+  }
+
+  none
 }
 
 // What the system said was at each path that the walk couldn't follow.

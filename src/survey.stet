@@ -7,8 +7,9 @@ import ./schemes { Scheme }
 import ./stamps
 import ./store { Answers, Gap, Kind, Store, are_all_known, keeps_answers }
 
-// How a hidden copy compares with the one that's found first.
-pub type Likeness = harmless | different | unchecked
+// How a hidden copy compares with the one that's found first. A linked copy has the same bytes, but
+// it isn't a spare: a link with another name leads to it, so it may be another form's only copy.
+pub type Likeness = harmless | different | unchecked | linked
 
 pub type Class =
   | reachable(scheme: Size)
@@ -22,6 +23,7 @@ pub table needs_attention(class: Class) -> Bool {
   :reachable(_)                                    => false
   :hidden(_, :harmless)                            => false
   :hidden(_, :different) or :hidden(_, :unchecked) => true
+  :hidden(_, :linked)                              => true
   :misplaced(_)                                    => true
   :unrecognized(:regular)                          => true
   :unrecognized(:link) or :unrecognized(:special)  => false
@@ -73,10 +75,11 @@ spec fn Finding.is_right(self, kind: Kind, store: Store, desk: Desk, answers: An
   }
 }
 
-// A hidden copy is only called harmless or different if that's how it compared with the first.
+// A hidden copy is only said to match the first, or to differ from it, if that's how they compared.
 spec fn Finding.has_earned_likeness(self) -> Bool {
   match @class {
-    :hidden(first, :harmless) => @is_sure and have_same_bytes(_, @path, first) returned true
+    :hidden(first, :harmless | :linked) =>
+      @is_sure and have_same_bytes(_, @path, first) returned true
     :hidden(first, :different) => @is_sure and have_same_bytes(_, @path, first) returned false
     else => true
   }
@@ -207,7 +210,8 @@ fn compare(store: Store, hidden: Str, first: Str, edit gaps: List<Gap>) -> Liken
     return :unchecked
   }
 
-  if are_same { :harmless } else { :different }
+  if not are_same { return :different }
+  if store.aliased.has(hidden) { :linked } else { :harmless }
 }
 
 // Whether the files at these two paths were read, and `are_same` is the truth about their bytes.

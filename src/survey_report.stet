@@ -20,6 +20,8 @@ fn reason_for(class: Class) -> Text {
   match class {
     :reachable(scheme) => "found by scheme {scheme + 1}"
     :hidden(first, :harmless) => "harmless, same bytes as {escape(first)}"
+    :hidden(first, :linked) =>
+      "same bytes as {escape(first)}, but a link with another name leads here"
     :hidden(first, :different) => "differs from {escape(first)}"
     :hidden(first, :unchecked) => "not compared with {escape(first)}"
     :misplaced(some(first)) => "the lookup finds {escape(first)}"
@@ -61,8 +63,9 @@ pub fn summary(findings: [Finding], scheme_count: Size) -> Text {
     "{count_of(findings, :reachable(scheme)).with_commas()} by scheme {scheme + 1}"
   })
 
-  by_likeness = survey.Likeness.all.map(likeness => {
+  by_likeness = survey.Likeness.all.filter_map(likeness => {
     count = findings.count(finding => finding.class is :hidden(_, its) and its == likeness)
+    if likeness == :linked and count == 0 { return none }  // Few stores have any.
     "{count.with_commas()} {likeness.name}"
   })
 
