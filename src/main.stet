@@ -101,10 +101,16 @@ fn run_survey(folder: Path, desk: Desk, options: SurveyOptions) -> Outcome {
 fn run_trial(folder: Path, naming: Naming, proposals: [Scheme], options: TrialOptions) -> Outcome {
   claim if succeeds and result != :incomplete { store.walk_saw_everything() }
 
-  // Each scheme is measured on the numbers just as they were read from the forms' names.
+  // Each scheme is measured on the numbers just as they were read from the scanned files' names.
+  claim if succeeds {
+    every scheme in proposals { crowding.measure(scheme, _) returned _ }
+  }
+
   claim before crowding.measure(_, measured) {
-    any crowding.numbers_of_forms(_, its_naming) returned numbers {
-      its_naming == naming and numbers == measured
+    any crowding.numbers_of_forms(its_files, its_naming) returned numbers {
+      its_naming == naming
+        and numbers == measured
+        and any store.scan(_, _) returned scanned { identical(scanned.files, its_files) }
     }
   }
 
@@ -146,6 +152,13 @@ fn run(options: Options) -> Outcome {
     options.command is :survey(_, sources, _)
       and desk.schemes.map(scheme => scheme.source) == sources
       and desk.naming == Naming { prefix: options.prefix, digit_counts: options.digits }
+  }
+
+  // So does a trial.
+  claim before run_trial(_, its_naming, proposals, _) {
+    options.command is :trial(_, sources, _)
+      and proposals.map(scheme => scheme.source) == sources
+      and its_naming == Naming { prefix: options.prefix, digit_counts: options.digits }
   }
 
   naming = Naming { prefix: options.prefix, digit_counts: options.digits }

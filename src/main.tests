@@ -337,6 +337,15 @@ test "a trial reports on each scheme, and on forms that it has no folder for" wi
   })
 }
 
+test "a trial counts only the forms that fit the naming options" with scenarios {
+  with_tool(() => {
+    for name in ["M0042.pdf", "M42.pdf", "0043.pdf"] { write_file("store/{name}", "") }
+    result = run_command(`trial store {number} --prefix M --digits 4`)
+    expect result.stdout.starts_with("1 form of 1 member, among 3 files\n")
+    expect result.stdout.contains("most forms: 0042 (1)\n")
+  })
+}
+
 test "a trial tells an empty store from one that it can't read" with scenarios {
   stdout = "0 forms of 0 members, among 0 files\n\nscheme .\n  0 forms in 0 folders\n"
   with_tool(() => {
