@@ -45,3 +45,21 @@ test "any scheme that's accepted gives a plain path below the store" (tokens: Li
   expect scheme.path_for("007", "007.pdf") is some(path)
     and path.split('/').all(name => name is not "" | "." | "..")
 }
+
+// Each part of a scheme, and what it stands for with the member 0012300.
+table Part | text: Str      | spelling: Str {
+  zero     | "0"            | "0"
+  capital  | "M"            | "M"
+  space    | " "            | " "
+  below    | "x/0"          | "x/0"
+  number   | `{number}`     | "0012300"
+  first    | `{first:3}`    | "001"
+  middle   | `{first:2-04}` | "012"
+  last     | `{last:2-4}`   | "230"
+}
+
+test "a scheme keeps its fixed text and its fields, in order" (start: Part, rest: List<Part>) {
+  parts = [start] + rest
+  scheme = parse(parts.map(part => part.text).join(""))
+  expect scheme.folder_for("0012300") == parts.map(part => part.spelling).join("")
+}
