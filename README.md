@@ -68,6 +68,7 @@ scheme {first:2}/{first:3-4}
 | 1 | A survey found a misplaced form, a hidden copy that differs or is linked, or a regular file that it doesn't recognize. Or a proposed scheme has no folder for some form. |
 | 2 | The command line is wrong, the store can't be opened, or the output was lost. |
 | 3 | The report is incomplete: something couldn't be read, or a link leaves the store. Standard error says what. |
+| 141 | A survey's reader stopped early, as `head` does. A trial exits with 2 for that. |
 
 ## What's proved, and what's tested
 - **No file is changed.** The compiler checks that the program's only file operations are reads.

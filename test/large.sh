@@ -26,6 +26,10 @@ diff - summary <<'END'
   0 unrecognized
 END
 
+# A reader that stops early can't make a survey pass for a clean one.
+{ "$PROGRAM" survey store '{last:1}' old || echo $? > code; } | head -n 1 > out
+[ "$(cat code)" = 141 ]
+
 "$PROGRAM" trial store '{first:4}/{last:1}' > out
 diff - out <<'END'
 30,000 forms of 30,000 members, among 50,000 files
