@@ -1,8 +1,14 @@
 # Notes
 
 ## Open questions for the owner
+- **Does the store's disk ignore case, as a Windows share does?** We assume not, and don't check. If it does, don't rely on a survey: with 42/0042.PDF in front of two copies named 0042.pdf, it calls the second reachable and the third harmless, and exits with 0. The alternative is to match names as that disk does.
+- **Is any folder mounted twice in the store?** We assume not. Its files would pass for harmless copies of themselves, and removing one would remove both. The alternative is to call such a run incomplete.
+- **Does the desk work during a survey?** We assume little. A form that's moved during the walk can be missed altogether, and the survey can still exit with 0. So survey a snapshot or an idle store before removing anything. The alternative is to call a run incomplete if any folder changed during it.
+- **Should a link that leads nowhere need attention?** We assume not, so a survey exits with 0 even if a scheme's whole folder is a link to a disk that isn't mounted. The alternative is to exit with 1.
+- **Is a link with a form's name a form?** We assume not, so a trial doesn't count a form that exists only as such a link, and a survey doesn't say when one is misplaced. The alternative is to class links as we do files.
+- **Should a form that can't be read need attention?** We assume not, since the desk's software may have other rights than the survey does. The alternative is to open every form.
 - **What are the three schemes?** The spec doesn't give them, so they're typed on the command line. A scheme can use fixed text and runs of digits from either end of the number, but no arithmetic.
-- **How are forms named?** We assume that a name begins with the member's number, perhaps after a fixed prefix, and that the desk's software asks for a form by its whole file name. So two files are copies of one form when their names are equal, byte for byte. On a disk that ignores case, that misses a copy whose name differs only in case.
+- **How are forms named?** We assume that a name begins with the member's number, perhaps after a fixed prefix, and that the desk's software asks for a form by its whole file name. So two files are copies of one form when their names are equal, byte for byte.
 - **What does the software do with a number that's too short for a scheme?** We assume that it goes on to the next scheme, and doesn't pad the number.
 - **What does the software take for a file?** We assume that it follows symbolic links, and passes over anything that doesn't lead to a regular file.
 
@@ -10,8 +16,8 @@
 1. Every file is classed as exactly one of reachable, hidden, misplaced or unrecognized.
 2. A form is called reachable only if it's the first file that the lookup finds, so no form has two reachable copies.
 3. Leading zeros in member numbers are always kept.
-4. A hidden copy is called harmless only when its bytes equal those of the copy that's found first.
-5. The store is never changed.
+4. A hidden copy is called harmless only when its bytes equal those of the copy that's found first. Removing the harmless copies that a complete survey lists leaves the desk with the same bytes for every form.
+5. The store is never changed, apart from the access times that any reading updates.
 6. A survey that couldn't see everything says so, and never passes for a clean one.
 7. A proposed scheme's report accounts for every form once.
 
@@ -21,10 +27,11 @@
 - A link that can't be followed makes a run incomplete, even if no scheme leads through it. That includes one whose absolute path is longer than Linux's limit of 4,095 bytes.
 - What a link leads to outside the store isn't classed or counted, but it can hide a copy inside, and is compared with it. It's shown by its absolute path.
 - Each name of a hard-linked file counts as a copy. The walk enters mounted disks, so the same goes for a folder that's mounted twice.
-- A hidden copy that couldn't be compared is "unchecked", and never harmless.
+- A hidden copy that couldn't be compared is "unchecked", and never harmless. That includes one where either file changed while it was read, even in its mode or owner, or where a link has since appeared in either path.
+- The summary has a count of linked copies only if there are any. Any link in the store makes a copy linked if its name differs, even one that isn't a form's name.
 - If a place in the lookup can't be examined, files are classed as if it were empty. Where that could matter, the reason begins with `unsure:`, and the file is listed even if it's reachable.
 - A misplaced form is "lost" if the lookup finds no copy of it. Otherwise its line names the copy that's found, but the two aren't compared.
 - A file is opened only to compare it, so "reachable" says nothing about its own permissions. A folder that can be listed but not searched counts as one that can't be examined.
 - A survey describes the store as the walk saw it, and may miss a form that's filed or moved meanwhile. Each place is looked up once, so all of a form's copies are classed by the same answer, even if a link changes or fails for a moment.
 - Files are listed folder by folder, in byte order of their names. In a listed path, each byte of a backslash, a control character or invalid UTF-8 is printed as `\xhh`.
-- A trial includes misplaced forms, and its statistics cover only the folders that would hold a form.
+- A trial includes misplaced forms, and passes over unrecognized files without changing its exit code. Its statistics cover only the folders that would hold a form.
