@@ -23,7 +23,7 @@
 
 ## Other rules
 - A symbolic link is always classed as unrecognized, and a file of the same name that the lookup reaches through it counts as being in its place.
-- A link that leads nowhere, or to something else in the store, doesn't by itself change the exit code. Nor does a pipe, a socket or a device.
+- A link that leads nowhere, or to something else in the store, doesn't change the exit code, unless it makes a copy linked. Nor does a pipe, a socket or a device.
 - A link that can't be followed makes a run incomplete, even if no scheme leads through it. That includes one whose absolute path is longer than Linux's limit of 4,095 bytes.
 - What a link leads to outside the store isn't classed or counted, but it can hide a copy inside, and is compared with it. It's shown by its absolute path.
 - Each name of a hard-linked file counts as a copy. The walk enters mounted disks, so the same goes for a folder that's mounted twice.
