@@ -169,8 +169,9 @@ test "a link that leaves the store or can't be followed makes a run incomplete" 
   })
 }
 
-// Runs a survey for each of its file operations, and has the desk change the store just before it.
-fn survey_during(
+// Runs a command for each of its file operations, and has the desk change the store just before it.
+fn run_during(
+  command: Str,
   set_up: fn() fails io.Error,
   change: concurrent fn() fails io.Error,
 ) -> List<CommandResult> {
@@ -181,7 +182,7 @@ fn survey_during(
     (result, some(_)) = sim.pause_at_file_operation(
       operation,
       1m,
-      () => run_command(survey_command),
+      () => run_command(command),
       _ => { expect change() succeeds },
     ) else return results
 
@@ -196,7 +197,8 @@ test "a copy that's written during the comparison isn't called harmless" with sc
   written = each("store/42/0042.pdf", "store/0042.pdf")
   new_text = each("B{middle}y", "")
   with_tool(() => {
-    results = survey_during(
+    results = run_during(
+      survey_command,
       () => {
         for path in ["store/42/0042.pdf", "store/0042.pdf"] { write_file(path, "A{middle}y") }
         write_file(written, "A{middle}x")
@@ -227,7 +229,8 @@ fn keeping_time(path: Path, change: fn() fails io.Error) {
 test "a write during the comparison is noticed though it puts the file's time back" with scenarios {
   middle = "-".repeat(contents.default_chunk_bytes)
   with_tool(() => {
-    results = survey_during(
+    results = run_during(
+      survey_command,
       () => {
         write_file("store/42/0042.pdf", "A{middle}y")
         write_file("store/0042.pdf", "A{middle}x")
@@ -249,7 +252,8 @@ test "whatever is written to a copy, its verdict was true before the write or af
   written: Path = if each(true, false) { "store/42/0042.pdf" } else { "store/0042.pdf" }
   keeps_time = each(true, false)
   with_tool(() => {
-    results = survey_during(
+    results = run_during(
+      survey_command,
       () => {
         for path in ["store/42/0042.pdf", "store/0042.pdf"] { write_file(path, same) }
         write_file(written.display(), old_text)
@@ -277,7 +281,7 @@ test "a link that's changed during a survey doesn't make two copies reachable" w
   with_tool(() => {
     write_file("store/a/0042.pdf", "signed")
     write_file("store/b/0042.pdf", "a draft")
-    for result in survey_during(() => point_link_at("a"), () => point_link_at("b")) {
+    for result in run_during(survey_command, () => point_link_at("a"), () => point_link_at("b")) {
       expect result.stdout.contains("  1 reachable") and result.exit_code == 1
     }
   })
@@ -291,7 +295,8 @@ test "a copy isn't compared with itself if a link to it replaces the first" with
   }
 
   with_tool(() => {
-    results = survey_during(
+    results = run_during(
+      survey_command,
       () => {
         io.remove_tree("store")
         write_file("store/42/0042.pdf", "a draft")
@@ -305,6 +310,31 @@ test "a copy isn't compared with itself if a link to it replaces the first" with
 
     for result in results { expect not result.stdout.contains("\tharmless") }
     expect results.any(result => result.stdout.contains("\tnot compared with 42/0042.pdf"))
+  })
+}
+
+test "a run that misses a form because it's moved is incomplete" with scenarios {
+  command = each(`survey store {last:2}`, `trial store {last:2}`)
+  with_tool(() => {
+    results = run_during(
+      command,
+      () => {
+        io.remove_tree("store")
+        for path in ["00/0000100.pdf", "42/0000042.pdf", "99/0500042.pdf"] {
+          write_file("store/{path}", "")
+        }
+      },
+      () => io.rename("store/99/0500042.pdf", "store/00/0500042.pdf"),
+    )
+
+    misses = results.filter(result => result.stdout.contains("2 files\n"))
+    expect not misses.is_empty()
+    for result in misses {
+      expect result.exit_code == 3
+      expect result.stderr.starts_with("buckets: /here/store/00 changed during the run\n")
+    }
+
+    expect misses[0].stdout.ends_with("\nINCOMPLETE: 1 place couldn't be examined\n")
   })
 }
 
