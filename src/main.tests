@@ -1,6 +1,7 @@
 // These tests run the real main on a simulated machine.
 import file_details
 import sim
+import tasks
 import server/scenarios { CommandResult, main_host, run_command, write_file }
 import ./contents
 import ./model { Era, Eras, Folder, Model, Oddities, Scan, folder_for }
@@ -335,6 +336,96 @@ test "a run that misses a form because it's moved is incomplete" with scenarios 
     }
 
     expect misses[0].stdout.ends_with("\nINCOMPLETE: 1 place couldn't be examined\n")
+  })
+}
+
+// A move from or to `away` adds or removes an entry, and one within a folder renames it.
+test "whatever is moved, a run is true of one moment, or names the folders once each"
+    with scenarios {
+  command = each(survey_command, `trial store {last:2}`)
+  folders = ["away/", "store/", "store/00/43/", "store/99/"]
+  (source, destination) = (each(folders), each(folders))
+  (from, to) = ("{source}0043", "{destination}0043-w4")
+  form = each(from, "{from}/0043.pdf")
+  changed = [source, destination, from].map(folder => "/here/{folder.trim_suffix("/")}")
+  with_tool(() => {
+    write_store_with(form)
+    before = run_command(command)
+    move_keeping_times(from, to)
+    after = run_command(command)
+    expect before.exit_code is 0 | 1 and after.exit_code is 0 | 1
+
+    results = run_during(command, () => write_store_with(form), () => move_keeping_times(from, to))
+    for result in results {
+      if result == before or result == after { continue }
+
+      named = Set.of(changed.filter(folder => {
+        result.stderr.contains("buckets: {folder} changed during the run\n")
+      }))
+
+      places = named.size.with_noun("place", "places")
+      expect result.exit_code == 3
+      expect result.stderr.lines().size == named.size
+      expect result.stdout.ends_with("\nINCOMPLETE: {places} couldn't be examined\n")
+    }
+
+    expect results.any(result => result.exit_code == 3)
+      == (source != "away/" or destination != "away/")
+  })
+}
+
+fn write_store_with(form: Str) {
+  here = io.Folder.open_to_edit(".")
+  for folder in ["away", "store"] { here.remove_tree(folder) }
+  for folder in ["away", "store/00/43", "store/99"] { here.make_folders(folder) }
+  write_file(form, "")
+}
+
+fn move_keeping_times(from: Str, to: Str) {
+  // No timestamp would show a move in the same tick of the disk's clock as the last change.
+  _ = tasks.sleep(10ms)
+  keeping_time(system.any_path(from.cut_last('/').0), () => {
+    keeping_time(system.any_path(to.cut_last('/').0), () => {
+      io.Folder.open_to_edit(".").rename(from, to)
+    })
+  })
+}
+
+// The write to the copy only shows which runs had a comparison still to finish.
+test "a change to a folder counts until the last copy has been compared" with scenarios {
+  stdout = """
+    hidden\t0042.pdf\tdiffers from 42/0042.pdf
+    2 files
+      1 reachable (1 by scheme 1, 0 by scheme 2, 0 by scheme 3)
+      1 hidden (0 harmless, 1 different, 0 unchecked)
+      0 misplaced (0 lost)
+      0 unrecognized
+    INCOMPLETE: 2 places couldn't be examined
+
+    """
+  stderr = """
+    buckets: /here/store changed during the run
+    buckets: /here/store/42 changed during the run
+
+    """
+  with_tool(() => {
+    results = run_during(
+      survey_command,
+      () => {
+        for path in ["store/42/0042.pdf", "store/0042.pdf"] { write_file(path, "signed") }
+      },
+      () => {
+        write_file("store/0042.pdf", "a draft")
+        write_file("store/0043.pdf", "")
+        io.rename("store/0043.pdf", "store/42/0043.pdf")
+        io.remove("store/42/0043.pdf")
+      },
+    )
+
+    expect results.has(CommandResult { exit_code: 3, stdout, stderr })
+    interrupted = results.filter(result => result.stdout.contains("\tnot compared"))
+    expect not interrupted.is_empty()
+    for result in interrupted { expect result.stderr.ends_with(stderr) }
   })
 }
 

@@ -71,6 +71,24 @@ expect_exit 3 "$PROGRAM" survey deep .
 expect_text out 'INCOMPLETE: 1 place'
 rm -r deep
 
+# Two huge, sparse copies keep this survey reading until a form has been moved behind its back.
+mkdir -p busy/00 busy/42 busy/99
+touch busy/99/0500042.pdf
+truncate -s 100G busy/42/0042.pdf busy/0042.pdf
+"$PROGRAM" survey busy '{last:2}' . > busy.out 2> busy.err &
+survey=$!
+for _ in $(seq 300); do
+  sleep 0.1
+  if ls -l "/proc/$survey/fd" | grep -qF 0042.pdf; then break; fi
+done
+mv busy/99/0500042.pdf busy/00
+truncate -s 0 busy/0042.pdf
+expect_exit 3 wait "$survey"
+expect_text busy.err 'busy/00 changed during the run'
+expect_text busy.err 'busy/99 changed during the run'
+expect_text busy.out 'INCOMPLETE: 3 places'
+rm -r busy
+
 expect_exit 2 "$PROGRAM" survey missing old
 expect_text err 'no such file or folder'
 
