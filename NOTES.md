@@ -3,7 +3,6 @@
 ## Open questions for the owner
 - **Does the store's disk ignore case, as a Windows share does?** We assume not, and don't check. If it does, don't rely on a survey: with 42/0042.PDF in front of two copies named 0042.pdf, it calls the second reachable and the third harmless, and exits with 0. The alternative is to match names as that disk does.
 - **Is any folder mounted twice in the store?** We assume not. Its files would pass for harmless copies of themselves, and removing one would remove both. The alternative is to call such a run incomplete.
-- **Does the desk work during a survey?** We assume little. A form that's moved during the walk can be missed altogether, and the survey can still exit with 0. So survey a snapshot or an idle store before removing anything. The alternative is to call a run incomplete if any folder changed during it.
 - **Should a link that leads nowhere need attention?** We assume not, so a survey exits with 0 even if a scheme's whole folder is a link to a disk that isn't mounted. The alternative is to exit with 1.
 - **Is a link with a form's name a form?** We assume not, so a trial doesn't count a form that exists only as such a link, and a survey doesn't say when one is misplaced. The alternative is to class links as we do files.
 - **Should a form that can't be read need attention?** We assume not, since the desk's software may have other rights than the survey does. The alternative is to open every form.
@@ -18,7 +17,7 @@
 3. Leading zeros in member numbers are always kept.
 4. A hidden copy is called harmless only when its bytes equal those of the copy that's found first. Removing the harmless copies that a complete survey lists leaves the desk with the same bytes for every form.
 5. The store is never changed, apart from the access times that any reading updates.
-6. A survey that couldn't see everything says so, and never passes for a clean one.
+6. A run that couldn't see everything says so, and never passes for a complete one. That includes one that may have missed a form because of a move that the disk shows.
 7. A proposed scheme's report accounts for every form once.
 
 ## Other rules
@@ -32,6 +31,8 @@
 - If a place in the lookup can't be examined, files are classed as if it were empty. Where that could matter, the reason begins with `unsure:`, and the file is listed even if it's reachable.
 - A misplaced form is "lost" if the lookup finds no copy of it. Otherwise its line names the copy that's found, but the two aren't compared.
 - A file is opened only to compare it, so "reachable" says nothing about its own permissions. A folder that can be listed but not searched counts as one that can't be examined.
-- A survey describes the store as the walk saw it, and may miss a form that's filed or moved meanwhile. Each place is looked up once, so all of a form's copies are classed by the same answer, even if a link changes or fails for a moment.
+- A folder also counts as changed during the run if its mode, owner or times are set, since that looks the same as a move whose time was put back. So does one that's moved or removed after it was listed, and each listed folder below it. They're named by their absolute paths.
+- A folder that changed is named just for that, even if it couldn't be read either.
+- Each place is looked up once, so all of a form's copies are classed by the same answer, even if a link changes or fails for a moment.
 - Files are listed folder by folder, in byte order of their names. In a listed path, each byte of a backslash, a control character or invalid UTF-8 is printed as `\xhh`.
 - A trial includes misplaced forms, and passes over unrecognized files without changing its exit code. Its statistics cover only the folders that would hold a form.

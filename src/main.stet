@@ -66,6 +66,10 @@ spec fn holds_nothing_out_of_reach(class: survey.Class) -> Bool {
   class is :reachable(_) | :hidden(_, :harmless) | :unrecognized(:link | :special)
 }
 
+spec fn store_stood_still() -> Bool {
+  any store.scan(_, _) returned scanned { scanned.stood_still() }
+}
+
 fn run_survey(folder: Path, desk: Desk, options: SurveyOptions) -> Outcome {
   // A survey that couldn't see everything says so.
   claim if succeeds and result != :incomplete {
@@ -73,6 +77,10 @@ fn run_survey(folder: Path, desk: Desk, options: SurveyOptions) -> Outcome {
       every finding in findings { finding.is_settled() }
     }
   }
+
+  // So does one whose folders changed, up to the end of its reading.
+  claim if succeeds and result != :incomplete { store_stood_still() }
+  claim before survey.class_files(_, _, _) { store.Store.check_folders never called }
 
   // Otherwise, it's clean just if the desk can reach all that the store holds.
   claim if succeeds and result != :incomplete {
@@ -85,6 +93,7 @@ fn run_survey(folder: Path, desk: Desk, options: SurveyOptions) -> Outcome {
   var gaps = List<Gap>()
   scanned = store.scan(folder, edit gaps)
   findings = survey.class_files(scanned, desk, edit gaps)
+  scanned.check_folders(edit gaps)
   io.with_stdout(add => {
     for finding in findings {
       if options.all or not finding.is_sure or finding.class is not :reachable(_) {
@@ -99,7 +108,9 @@ fn run_survey(folder: Path, desk: Desk, options: SurveyOptions) -> Outcome {
 }
 
 fn run_trial(folder: Path, naming: Naming, proposals: [Scheme], options: TrialOptions) -> Outcome {
-  claim if succeeds and result != :incomplete { store.walk_saw_everything() }
+  claim if succeeds and result != :incomplete {
+    store.walk_saw_everything() and store_stood_still()
+  }
 
   // Each scheme is measured on the numbers just as they were read from the scanned files' names.
   claim if succeeds {
@@ -115,7 +126,9 @@ fn run_trial(folder: Path, naming: Naming, proposals: [Scheme], options: TrialOp
   }
 
   var gaps = List<Gap>(), leaves_forms_out = false
-  files = store.scan(folder, edit gaps).files
+  scanned = store.scan(folder, edit gaps)
+  scanned.check_folders(edit gaps)
+  files = scanned.files
   numbers = crowding.numbers_of_forms(files, naming)
   io.write_stdout("{crowding_report.heading(numbers, files.size)}\n")
   for scheme in proposals {
@@ -138,8 +151,7 @@ fn conclude(gaps: [Gap], needs_attention: Bool) -> Outcome {
     return if needs_attention { :needs_attention } else { :clean }
   }
 
-  // Several copies of a form may have run into the same gap.
-  warnings = Set.of(gaps.map(gap => survey_report.warning_for(gap)))
+  warnings = survey_report.warnings_for(gaps)
   for warning in warnings { io.print_error("buckets: {warning}") }
   places = warnings.size.with_noun("place", "places")
   io.write_stdout("INCOMPLETE: {places} couldn't be examined\n")

@@ -283,7 +283,9 @@ test "a link that's changed during a survey doesn't make two copies reachable" w
     write_file("store/a/0042.pdf", "signed")
     write_file("store/b/0042.pdf", "a draft")
     for result in run_during(survey_command, () => point_link_at("a"), () => point_link_at("b")) {
-      expect result.stdout.contains("  1 reachable") and result.exit_code == 1
+      expect result.stdout.contains("  1 reachable")
+      expect (result.exit_code, result.stderr) is (1, "")
+        | (3, "buckets: /here/store changed during the run\n")
     }
   })
 }
@@ -606,7 +608,7 @@ test "a failing disk never changes a report without saying so" (
   with_tool(() => {
     Model(scans, oddities).write_to_disk()
     truth = survey_by(eras)
-    calls_before_failure = Sim.below(120)
+    calls_before_failure = Sim.below(140)
     main_host().edit_disk(disk => { disk.failing_calls = [calls_before_failure] })
     result = survey_by(eras)
     expect result == truth or (result.exit_code is 2 | 3 and not result.stderr.is_empty())

@@ -1,10 +1,12 @@
 // The store as it is on the disk. One walk lists every file, and most lookups are answered from
 // that list. The system is asked only about paths that the walk couldn't follow.
+import file_details
 import file_trees
 import io
 import system
 import ./lookup { Probe }
 import ./names
+import ./stamps { Stamp }
 
 const max_path_bytes = 4095  // This is Linux's PATH_MAX, less the zero that ends a path.
 
@@ -12,15 +14,23 @@ const max_path_bytes = 4095  // This is Linux's PATH_MAX, less the zero that end
 pub type Kind = regular | link | special
 
 // Something that the survey couldn't see.
-pub type Gap = unreadable(io.Error) | leaves_store(link: Text, target: Text)
+pub type Gap =
+  | unreadable(io.Error)
+  | leaves_store(link: Text, target: Text)
+  | changed(folder: Text)  // The path is absolute, like an io.Error's.
 
 // Paths here are relative to the store, apart from those outside it, which are absolute.
 pub type Store {
   root: Text,                                   // absolute, with no links, and ending in a slash
+  top: io.Folder,                               // reaches paths that are too long for the system
   pub readonly files: Map<Text, Kind> = Map(),  // everything but the folders
   pub readonly aliased: Set<Text> = Set(),      // files that a link with another name leads to
   not_entered: Set<Text> = Set(),               // links, and folders that couldn't be examined
+  folders: List<ListedFolder>,                  // the top, and each that the walk entered
 }
+
+// The stamp is from just before the folder was listed, and is none if it had gone by then.
+data ListedFolder { path: Text, stamp: Stamp? }
 
 // Whether the walk listed every folder, and followed every link without finding more to survey.
 pub spec fn walk_saw_everything() -> Bool {
@@ -31,7 +41,12 @@ pub fn scan(top: Path, edit gaps: List<Gap>) -> Store {
   claim if succeeds and gaps.is_empty() { walk_saw_everything() }
 
   folder = io.Folder.open_to_read(top)
-  var store = Store { root: "{io.real_path(top).trim_suffix("/")}/" }
+  var store = Store {
+    root: "{io.real_path(top).trim_suffix("/")}/",
+    top: io.Folder.open_to_read(top),
+    folders: [ListedFolder { path: "", stamp: stamps.stamp_of_folder(folder) }],
+  }
+
   var is_new_folder = false
   file_trees.walk_in(folder, entry => {
     path = system.decode_file_name(entry.relative_path)
@@ -45,6 +60,13 @@ pub fn scan(top: Path, edit gaps: List<Gap>) -> Store {
       is_new_folder = kind == :folder
     }
 
+    if entry.event is :found(:folder) {
+      store.record_folder(path, entry) catch e {
+        if store.record(path, :failed(e.reason)) is some(gap) { gaps.push(gap) }
+        return :skip
+      }
+    }
+
     if store.record(path, entry.event) is some(gap) { gaps.push(gap) }
     :enter
   })
@@ -55,6 +77,12 @@ pub fn scan(top: Path, edit gaps: List<Gap>) -> Store {
 fn failure_to_look_up(entry: file_trees.WalkEntry) -> system.FsError? {
   _ = file_trees.metadata_of(entry) catch e { return e.reason }
   none
+}
+
+// The walk's own metadata won't do: an automount point has other times once it's been opened.
+fn Store.record_folder(edit self, path: Str, entry: file_trees.WalkEntry) {
+  stamp = file_trees.open_entry(entry).map(opened => stamps.stamp_of(opened))
+  @folders.push(ListedFolder { path, stamp })
 }
 
 // Notes what the walk met at this path, and returns anything there that it couldn't see.
@@ -95,6 +123,37 @@ fn Store.record_target_of(edit self, link: Str) -> Gap? {
   }
 
   none
+}
+
+// Whether each folder that was listed has been found with the same stamp again.
+pub spec fn Store.stood_still(self) -> Bool {
+  every folder in @folders {
+    any Store.stamp_at(_, path) returned stamp { path == folder.path and stamp == folder.stamp }
+  }
+}
+
+// A form that's moved behind the walk is missed, so a run calls this after the last of its reading.
+pub fn Store.check_folders(self, edit gaps: List<Gap>) {
+  claim if gaps.is_empty() { (old gaps).is_empty() and @stood_still() }
+
+  for folder in @folders {
+    stamp = @stamp_at(folder.path) catch e {
+      gaps.push(:unreadable(io.error(@system_path(folder.path), e.reason)))
+      continue
+    }
+
+    if stamp != folder.stamp { gaps.push(:changed(@absolute(folder.path))) }
+  }
+}
+
+// Returns none if there's no longer a folder at this path.
+fn Store.stamp_at(self, path: Str) -> Stamp? {
+  if path.is_empty() { return stamps.stamp_of_folder(@top) }
+  folder = @top.subfolder(path) catch io.Error { reason: :missing | :not_folder | :link, .. } {
+    return none
+  }
+
+  stamps.stamp_of_folder(folder)
 }
 
 // What the system said was at each path that the walk couldn't follow.

@@ -64,7 +64,7 @@ test "on a failing disk, a finding is right or else says that it may not be" {
   add_form("mid/04/042.pdf", "signeD")
   add_form("old/042.pdf", "signeD")
   (truth, _) = run_survey()
-  Fs.failing_calls = [each(0..80)]
+  Fs.failing_calls = [each(0..100)]
   (findings, gaps) = run_survey() catch io.Error(_) { return }
   expect findings == truth or not gaps.is_empty()
   for path, finding in findings {
@@ -77,7 +77,7 @@ test "a link that fails just once doesn't give a form two reachable copies" {
   add_form("moved/2/042.pdf", "signed")
   add_form("old/042.pdf", "a draft")
   file_details.make_symlink("moved", "store/new")
-  Fs.failing_calls = [each(0..80)]
+  Fs.failing_calls = [each(0..100)]
   (findings, _) = run_survey() catch io.Error(_) { return }
   expect findings.count((_, finding) => finding.class is :reachable(_)) <= 1
 }

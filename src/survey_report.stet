@@ -32,11 +32,22 @@ fn reason_for(class: Class) -> Text {
   }
 }
 
-pub fn warning_for(gap: Gap) -> Text {
+// Several copies of a form may have run into the same gap, and a folder's change may be the reason
+// that it couldn't be read. Either is one place.
+pub fn warnings_for(gaps: [Gap]) -> Set<Text> {
+  changed = Set.of(gaps.filter_map(gap => if gap is :changed(folder) { folder } else { none }))
+  Set.of(gaps.filter_map(gap => {
+    if gap is :unreadable(e) and changed.has(e.path) { none } else { warning_for(gap) }
+  }))
+}
+
+fn warning_for(gap: Gap) -> Text {
   match gap {
     :unreadable(e) => "couldn't read {e}"
     :leaves_store(link, target) =>
       "didn't survey {escape(link)}, a link out of the store to {escape(target)}"
+    :changed("/") => "/ changed during the run"
+    :changed(folder) => "{escape(folder.trim_suffix("/"))} changed during the run"
   }
 }
 

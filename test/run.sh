@@ -69,6 +69,8 @@ ln -s "$PWD/elsewhere" "deeper/$long_path/link"
 mv deeper "deep/$long_path"
 expect_exit 3 "$PROGRAM" survey deep .
 expect_text out 'INCOMPLETE: 1 place'
+(cd "deep/$long_path" && rm "deeper/$long_path/link")
+expect_exit 0 "$PROGRAM" survey deep .
 rm -r deep
 
 # Two huge, sparse copies keep this survey reading until a form has been moved behind its back.
