@@ -134,6 +134,27 @@ test "links that stay in the store or lead nowhere, and pipes, leave it clean" w
   })
 }
 
+test "a survey is incomplete if an era's folder is a link to a missing disk" with scenarios {
+  stdout = """
+    hidden\t0042.pdf\tharmless, same bytes as 42/0042.pdf
+    unrecognized\tnew\ta symbolic link that leads nowhere
+    3 files
+      1 reachable (0 by scheme 1, 1 by scheme 2, 0 by scheme 3)
+      1 hidden (1 harmless, 0 different, 0 unchecked)
+      0 misplaced (0 lost)
+      1 unrecognized
+    INCOMPLETE: 1 place couldn't be examined
+
+    """
+  stderr = "buckets: didn't survey new, a link that leads nowhere\n"
+  with_tool(() => {
+    for path in ["store/42/0042.pdf", "store/0042.pdf"] { write_file(path, "signed") }
+    file_details.make_symlink("/mnt/scans/new", "store/new")
+    expect run_command(`survey store new/{last:2} {last:2} .`)
+      == CommandResult { exit_code: 3, stdout, stderr }
+  })
+}
+
 test "a hidden copy isn't harmless if it's the only copy of another form" with scenarios {
   stdout = """
     hidden\t0042.pdf\tsame bytes as 42/0042.pdf, but a link with another name leads here
