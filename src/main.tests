@@ -525,6 +525,16 @@ fn survey_by(eras: [Era]) -> CommandResult {
   run_command("survey store --all {eras.map(era => era.source).join(" ")}")
 }
 
+// Each is named once and is one place, however many lookups go through it.
+fn check_broken_links(disk: Model, result: CommandResult) {
+  warnings = result.stderr.lines()
+  expected =
+    disk.broken_links().map(link => "buckets: didn't survey {link}, a link that leads nowhere")
+  expect warnings.filter(line => not line.contains("a link out of the store")).sorted().join("\n")
+    == expected.sorted().join("\n")
+  expect warnings.is_empty() or result.stdout.contains("\nINCOMPLETE: {warnings.size} place")
+}
+
 fn check_survey(disk: Model, eras: [Era]) {
   expected = disk.survey(eras)
   text = expected.join("\n")
@@ -545,7 +555,8 @@ fn check_survey(disk: Model, eras: [Era]) {
     lines = result.stdout.lines()
     expect lines.filter(line => line.has('\t')).sorted().join("\n") == text
     expect lines[expected.size..].first_items(5).join("\n") == summary
-    expect result.exit_code == if disk.has_link_out() { 3 } else if is_clean { 0 } else { 1 }
+    expect result.exit_code == if not disk.is_complete() { 3 } else if is_clean { 0 } else { 1 }
+    check_broken_links(disk, result)
   })
 }
 
@@ -617,7 +628,8 @@ test "a trial matches the model" (scans: List<Scan>, oddities: Oddities, era: Er
     expect listed.flat_map(line => line.split_text(", ").list()).sorted().join(", ")
       == expected.sorted().join(", ")
     expect result.exit_code
-      == if disk.has_link_out() { 3 } else if folders.has(none) { 1 } else { 0 }
+      == if not disk.is_complete() { 3 } else if folders.has(none) { 1 } else { 0 }
+    check_broken_links(disk, result)
   })
 }
 

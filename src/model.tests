@@ -45,6 +45,7 @@ pub fn all_places() -> List<Place> {
   Folder.all.flat_map(folder => Form.all.map(form => Place { folder, form }))
 }
 
+fn Folder.path(self) -> Text { @prefix.trim_suffix("/") }
 fn Place.path(self) -> Text { "{@folder.prefix}{@form.file_name}" }
 
 pub data Scan { place: Place, is_signed: Bool }
@@ -119,19 +120,38 @@ pub fn Folder.set_mode(self, mode: Int) {
 
 const max_links = 40  // Linux follows no more than this in one path.
 
-// Returns where the scan is that opening this place would give.
-fn Model.open(self, start: Place) -> Place? {
+// Returns where the scan or the pipe is that this place leads to.
+fn Model.follow(self, start: Place) -> Place? {
   var place = start
   for _ in 0..=max_links {
     match (@folder_links.get(place.folder), @entries.get(place)) {
       (some(folder), _) => place.folder = folder
       (none, some(:link(target))) => place = target
-      (none, some(:scan(_))) => return place
+      (none, some(:scan(_) | :pipe)) => return place
       else => return none
     }
   }
 
   none
+}
+
+// Returns where the scan is that opening this place would give.
+fn Model.open(self, start: Place) -> Place? {
+  end = try @follow(start)
+  if @entries[end] is :scan(_) { end } else { none }
+}
+
+fn Model.loops(self, start: Folder) -> Bool {
+  var folder = start
+  for _ in 0..=max_links { folder = @folder_links.get(folder) else return false }
+  true
+}
+
+// Returns the paths of the links in the store that lead nowhere.
+pub fn Model.broken_links(self) -> List<Text> {
+  places = @entries.keys().filter(place => place.folder != :outside and @follow(place) is none)
+  folders = Folder.all.filter(folder => @loops(folder))
+  places.map(place => place.path()) + folders.map(folder => folder.path())
 }
 
 // Returns what the desk would get for each form.
@@ -149,15 +169,20 @@ pub fn Model.has_link_out(self) -> Bool {
     or @entries.any((place, _) => place.folder != :outside and @open(place)?.folder == :outside)
 }
 
+pub fn Model.is_complete(self) -> Bool { not @has_link_out() and @broken_links().is_empty() }
+
 // Returns the line for each file in the store, sorted.
 pub fn Model.survey(self, eras: [Era]) -> List<Text> {
   places = @entries.keys().filter(place => place.folder != :outside)
   var lines = places.map(place => @line_for(place, eras))
-  for folder, _ in @folder_links {
-    lines.push("unrecognized\t{folder.prefix.trim_suffix("/")}\ta symbolic link")
-  }
+  for folder, _ in @folder_links { lines.push(@line_for_link(folder.path())) }
 
   lines.sorted()
+}
+
+fn Model.line_for_link(self, path: Str) -> Text {
+  ending = if @broken_links().has(path) { " that leads nowhere" } else { "" }
+  "unrecognized\t{path}\ta symbolic link{ending}"
 }
 
 fn Model.has_alias(self, place: Place) -> Bool {
@@ -168,7 +193,7 @@ fn Model.has_alias(self, place: Place) -> Bool {
 
 fn Model.line_for(self, place: Place, eras: [Era]) -> Text {
   path = place.path()
-  if @entries[place] is :link(_) { return "unrecognized\t{path}\ta symbolic link" }
+  if @entries[place] is :link(_) { return @line_for_link(path) }
   if @entries[place] is :pipe { return "unrecognized\t{path}\ta pipe, a socket or a device" }
 
   tried = eras.map(era => @open(Place { ..place, folder: try folder_for(era, place.form) }))

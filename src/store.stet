@@ -32,7 +32,7 @@ pub type Store {
 // The stamp is from just before the folder was listed, and is none if it had gone by then.
 data ListedFolder { path: Text, stamp: Stamp? }
 
-// Whether the walk listed every folder, and followed every link without finding more to survey.
+// Whether the walk listed every folder, and every link led somewhere with nothing more to survey.
 pub spec fn walk_saw_everything() -> Bool {
   every Store.record(_, _, event) returned gap { gap is none and event is not :failed(_) }
 }
@@ -91,7 +91,8 @@ fn Store.record(edit self, path: Str, event: file_trees.WalkEvent) -> Gap? {
   claim if event is :found(:link) and result is none {
     any Store.follow(_, link) returned followed {
       link == path
-        and if followed is some((:file | :folder, target)) { "{target}/".starts_with(@root) }
+        and followed is some((kind, target))
+        and if kind is :file | :folder { "{target}/".starts_with(@root) }
     }
   }
 
