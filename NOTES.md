@@ -3,7 +3,6 @@
 ## Open questions for the owner
 - **Does the store's disk ignore case, as a Windows share does?** We assume not, and don't check. If it does, don't rely on a survey: with 42/0042.PDF in front of two copies named 0042.pdf, it calls the second reachable and the third harmless, and exits with 0. The alternative is to match names as that disk does.
 - **Is any folder mounted twice in the store?** We assume not. Its files would pass for harmless copies of themselves, and removing one would remove both. The alternative is to call such a run incomplete.
-- **Should a link that leads nowhere need attention?** We assume not, so a survey exits with 0 even if a scheme's whole folder is a link to a disk that isn't mounted. The alternative is to exit with 1.
 - **Is a link with a form's name a form?** We assume not, so a trial doesn't count a form that exists only as such a link, and a survey doesn't say when one is misplaced. The alternative is to class links as we do files.
 - **Should a form that can't be read need attention?** We assume not, since the desk's software may have other rights than the survey does. The alternative is to open every form.
 - **What are the three schemes?** The spec doesn't give them, so they're typed on the command line. A scheme can use fixed text and runs of digits from either end of the number, but no arithmetic.
@@ -17,12 +16,13 @@
 3. Leading zeros in member numbers are always kept.
 4. A hidden copy is called harmless only when its bytes equal those of the copy that's found first. Removing the harmless copies that a complete survey lists leaves the desk with the same bytes for every form.
 5. The store is never changed, apart from the access times that any reading updates.
-6. A run that couldn't see everything says so, and never passes for a complete one. That includes one that may have missed a form because of a move that the disk shows.
+6. A run that couldn't see everything says so, and never passes for a complete one. That includes one that may have missed a form because of a move that the disk shows, or a link that leads nowhere.
 7. A proposed scheme's report accounts for every form once.
 
 ## Other rules
 - A symbolic link is always classed as unrecognized, and a file of the same name that the lookup reaches through it counts as being in its place.
-- A link that leads nowhere, or to something else in the store, doesn't change the exit code, unless it makes a copy linked. Nor does a pipe, a socket or a device.
+- A link to something else in the store doesn't change the exit code, unless it makes a copy linked. Nor does a pipe, a socket or a device, or a link to one.
+- A link that leads nowhere, or loops, is one place that couldn't be examined, even if no scheme leads through it. The lookup passes over it, so no other file's line is marked unsure.
 - A link that can't be followed makes a run incomplete, even if no scheme leads through it. That includes one whose absolute path is longer than Linux's limit of 4,095 bytes.
 - What a link leads to outside the store isn't classed or counted, but it can hide a copy inside, and is compared with it. It's shown by its absolute path.
 - Each name of a hard-linked file counts as a copy. The walk enters mounted disks, so the same goes for a folder that's mounted twice.

@@ -109,12 +109,12 @@ test "an unreadable first copy is reported once, and leaves the others unchecked
   })
 }
 
-test "links that stay in the store or lead nowhere, and pipes, leave it clean" with scenarios {
+test "pipes and links in the store leave it clean, unless a link leads nowhere" with scenarios {
   stdout = """
     unrecognized\t0042.pdf\ta symbolic link
     unrecognized\t0043.pdf\ta pipe, a socket or a device
-    unrecognized\tbroken\ta symbolic link
-    unrecognized\tloop\ta symbolic link
+    unrecognized\tnull\ta symbolic link
+    unrecognized\tpipe\ta symbolic link
     unrecognized\ttop\ta symbolic link
     6 files
       1 reachable (1 by scheme 1, 0 by scheme 2, 0 by scheme 3)
@@ -126,11 +126,18 @@ test "links that stay in the store or lead nowhere, and pipes, leave it clean" w
   with_tool(() => {
     write_file("store/42/0042.pdf", "signed")
     file_details.make_symlink("42/0042.pdf", "store/0042.pdf")
-    file_details.make_symlink("gone", "store/broken")
-    file_details.make_symlink("loop", "store/loop")
+    file_details.make_symlink("/dev/null", "store/null")
+    file_details.make_symlink("0043.pdf", "store/pipe")
     file_details.make_symlink(".", "store/top")
     file_details.make_pipe("store/0043.pdf", 0o600)
     expect run_command(survey_command) == CommandResult { stdout }
+
+    target = each("gone", "broken", "top/broken", "0042.pdf/page", "a".repeat(300))
+    file_details.make_symlink(system.any_path(target), "store/broken")
+    result = run_command(each(survey_command, "trial store ."))
+    expect result.exit_code == 3
+    expect result.stderr == "buckets: didn't survey broken, a link that leads nowhere\n"
+    expect result.stdout.ends_with("\nINCOMPLETE: 1 place couldn't be examined\n")
   })
 }
 

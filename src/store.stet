@@ -10,13 +10,14 @@ import ./stamps { Stamp }
 
 const max_path_bytes = 4095  // This is Linux's PATH_MAX, less the zero that ends a path.
 
-// A special file is a pipe, a socket or a device.
-pub type Kind = regular | link | special
+// A broken link leads nowhere, or loops. A special file is a pipe, a socket or a device.
+pub type Kind = regular | link | broken_link | special
 
 // Something that the survey couldn't see.
 pub type Gap =
   | unreadable(io.Error)
   | leaves_store(link: Text, target: Text)
+  | leads_nowhere(link: Text)
   | changed(folder: Text)  // The path is absolute, like an io.Error's.
 
 // Paths here are relative to the store, apart from those outside it, which are absolute.
@@ -100,9 +101,10 @@ fn Store.record(edit self, path: Str, event: file_trees.WalkEvent) -> Gap? {
     :found(:folder) | :leaving(..) => {}
     :found(:file) => @files[path] = :regular
     :found(:link) => {
-      @files[path] = :link
+      gap = @record_target_of(path)
+      @files[path] = if gap is some(:leads_nowhere(_)) { :broken_link } else { :link }
       @not_entered.add(path)
-      return @record_target_of(path)
+      return gap
     }
     :found(_) => @files[path] = :special
     :failed(reason) => {
@@ -116,7 +118,7 @@ fn Store.record(edit self, path: Str, event: file_trees.WalkEvent) -> Gap? {
 
 fn Store.record_target_of(edit self, link: Str) -> Gap? {
   followed = @follow(link) catch e { return :unreadable(e) }
-  (kind, target) = try followed
+  (kind, target) = followed else return :leads_nowhere(link)
   if kind is not :file | :folder { return none }
   if not "{target}/".starts_with(@root) { return :leaves_store(link, target) }
   if kind == :file and names.file_name(target) != names.file_name(link) {

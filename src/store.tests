@@ -44,7 +44,7 @@ test "a probe passes over whatever isn't a regular file" {
   path =
     each("gone", "old", "broken", "loop", "loop/01.pdf", "pipe", "02.pdf/01.pdf", "form/01.pdf")
   expect store.probe(path, edit answers, edit gaps) == :no_file
-  expect gaps.is_empty()
+  expect gaps == [:leads_nowhere("broken"), :leads_nowhere("loop")]
 }
 
 test "a link out of the store is a gap, though a probe still follows it" {

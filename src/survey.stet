@@ -26,6 +26,7 @@ pub table needs_attention(class: Class) -> Bool {
   :hidden(_, :linked)                              => true
   :misplaced(_)                                    => true
   :unrecognized(:regular)                          => true
+  :unrecognized(:broken_link)                      => true
   :unrecognized(:link) or :unrecognized(:special)  => false
 }
 

@@ -28,6 +28,7 @@ fn reason_for(class: Class) -> Text {
     :misplaced(none) => "lost, the lookup finds no copy"
     :unrecognized(:regular) => "no member number in its name"
     :unrecognized(:link) => "a symbolic link"
+    :unrecognized(:broken_link) => "a symbolic link that leads nowhere"
     :unrecognized(:special) => "a pipe, a socket or a device"
   }
 }
@@ -46,6 +47,7 @@ fn warning_for(gap: Gap) -> Text {
     :unreadable(e) => "couldn't read {e}"
     :leaves_store(link, target) =>
       "didn't survey {escape(link)}, a link out of the store to {escape(target)}"
+    :leads_nowhere(link) => "didn't survey {escape(link)}, a link that leads nowhere"
     :changed("/") => "/ changed during the run"
     :changed(folder) => "{escape(folder.trim_suffix("/"))} changed during the run"
   }

@@ -40,7 +40,7 @@ reachable|new/41/0041.pdf|found by scheme 1
 unrecognized|new/42/0042.pdf|a symbolic link
 unrecognized|new/43/0043.pdf|a pipe, a socket or a device
 unrecognized|new/44|a symbolic link
-unrecognized|new/45|a symbolic link
+unrecognized|new/45|a symbolic link that leads nowhere
 hidden|old/0041.pdf|harmless, same bytes as new/41/0041.pdf
 reachable|old/0042.pdf|found by scheme 1
 reachable|old/0043.pdf|found by scheme 2
@@ -51,9 +51,13 @@ reachable|old/0045.pdf|found by scheme 2
   2 hidden (1 harmless, 1 different, 0 unchecked)
   1 misplaced (1 lost)
   4 unrecognized
+INCOMPLETE: 1 place couldn't be examined
 END
-expect_exit 1 "$PROGRAM" survey --all store 'new/{last:2}' old
+expect_exit 3 "$PROGRAM" survey --all store 'new/{last:2}' old
 diff expected out
+expect_text err 'new/45, a link that leads nowhere'
+rm store/new/45
+expect_exit 1 "$PROGRAM" survey store 'new/{last:2}' old
 
 mkdir elsewhere
 ln -s ../../elsewhere store/new/47
