@@ -512,6 +512,120 @@ test "a trial tells an empty store from one that it can't read" with scenarios {
   })
 }
 
+test "every copy is listed if two forms' names differ only in case" with scenarios {
+  stdout = """
+    hidden\t0042.pdf\tharmless, same bytes as old/0042.pdf; another form's name differs only in case
+    reachable\t42/0042.PDF\tfound by scheme 1; another form's name differs only in case
+    reachable\told/0042.pdf\tfound by scheme 2; another form's name differs only in case
+    3 files
+      2 reachable (1 by scheme 1, 1 by scheme 2, 0 by scheme 3)
+      1 hidden (1 harmless, 0 different, 0 unchecked)
+      0 misplaced (0 lost)
+      0 unrecognized
+
+    """
+  with_tool(() => {
+    write_file("store/42/0042.PDF", "new\n")
+    write_file("store/old/0042.pdf", "signed\n")
+    write_file("store/0042.pdf", "signed\n")
+    expect run_command(`survey store {last:2} old .`) == CommandResult { exit_code: 1, stdout }
+  })
+}
+
+test "a misplaced form's name counts too, and --all lists each copy once" with scenarios {
+  stdout = """
+    reachable\t42/0042-enrol.pdf\tfound by scheme 1
+    reachable\t42/0042-w4.pdf\tfound by scheme 1; another form's name differs only in case
+    misplaced\t77/0042-W4.pdf\tlost, the lookup finds no copy; another form's name differs only in case
+    3 files
+      2 reachable (2 by scheme 1)
+      0 hidden (0 harmless, 0 different, 0 unchecked)
+      1 misplaced (1 lost)
+      0 unrecognized
+
+    """
+  with_tool(() => {
+    write_file("store/42/0042-w4.pdf", "a\n")
+    write_file("store/42/0042-enrol.pdf", "b\n")
+    write_file("store/77/0042-W4.pdf", "a\n")
+    expect run_command(`survey store {last:2} --all`) == CommandResult { exit_code: 1, stdout }
+  })
+}
+
+test "only the letters A to Z have a case, and a number's zeros still count" with scenarios {
+  stdout = """
+    4 files
+      4 reachable (4 by scheme 1)
+      0 hidden (0 harmless, 0 different, 0 unchecked)
+      0 misplaced (0 lost)
+      0 unrecognized
+
+    """
+  with_tool(() => {
+    write_file("store/42/0042-é.pdf", "a\n")
+    write_file("store/42/0042-É.pdf", "b\n")
+    write_file("store/42/0042.pdf", "c\n")
+    write_file("store/42/042.PDF", "d\n")
+    expect run_command(`survey store {last:2}`) == CommandResult { stdout }
+  })
+}
+
+test "the case of unrecognized files' names doesn't matter" with scenarios {
+  stdout = """
+    unrecognized\t42/m0042.pdf\tno member number in its name
+    unrecognized\tThumbs.db\tno member number in its name
+    unrecognized\tthumbs.db\tno member number in its name
+    4 files
+      1 reachable (1 by scheme 1)
+      0 hidden (0 harmless, 0 different, 0 unchecked)
+      0 misplaced (0 lost)
+      3 unrecognized
+
+    """
+  with_tool(() => {
+    write_file("store/42/M0042.pdf", "a\n")
+    write_file("store/42/m0042.pdf", "b\n")
+    write_file("store/Thumbs.db", "")
+    write_file("store/thumbs.db", "")
+    expect run_command(`survey store {last:2} --prefix M`) == CommandResult { exit_code: 1, stdout }
+  })
+}
+
+test "the case of folders' names doesn't matter" with scenarios {
+  stdout = """
+    hidden\tnew/0042.pdf\tharmless, same bytes as New/0042.pdf
+    2 files
+      1 reachable (1 by scheme 1, 0 by scheme 2)
+      1 hidden (1 harmless, 0 different, 0 unchecked)
+      0 misplaced (0 lost)
+      0 unrecognized
+
+    """
+  with_tool(() => {
+    write_file("store/New/0042.pdf", "a\n")
+    write_file("store/new/0042.pdf", "a\n")
+    expect run_command(`survey store New new`) == CommandResult { stdout }
+  })
+}
+
+test "a trial counts names that differ only in case as two forms" with scenarios {
+  stdout = """
+    2 forms of 1 member, among 2 files
+
+    scheme \{last:2}
+      2 forms in 1 folder
+      forms per folder: fewest 2, median 2, mean 2.0, most 2
+      most forms: 42 (2)
+      most subfolders: . (1)
+
+    """
+  with_tool(() => {
+    write_file("store/42/0042.PDF", "a\n")
+    write_file("store/old/0042.pdf", "b\n")
+    expect run_command(`trial store {last:2}`) == CommandResult { stdout }
+  })
+}
+
 test "a run that can't start exits with 2" with scenarios {
   with_tool(() => {
     write_file("file", "")
