@@ -9,6 +9,7 @@ import ./schemes { Scheme }
 import ./store { Gap }
 import ./survey { Desk }
 import ./survey_report
+import ./twins
 
 // The store is never changed, and nor is any other file.
 claim never uses files except [files.read]
@@ -88,6 +89,11 @@ fn run_survey(folder: Path, desk: Desk, options: SurveyOptions) -> Outcome {
       is_clean = every finding in findings { holds_nothing_out_of_reach(finding.class) }
       result == if is_clean { :clean } else { :needs_attention }
     }
+  }
+
+  // It's never clean while two forms' names differ only in case.
+  claim if succeeds and result == :clean {
+    any store.scan(_, _) returned scanned { twins.are_absent(scanned.files, desk.naming) }
   }
 
   var gaps = List<Gap>()

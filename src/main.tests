@@ -626,6 +626,43 @@ test "a trial counts names that differ only in case as two forms" with scenarios
   })
 }
 
+// Names that differ only in case are in the same group.
+table Spelling | file_name: Str | group: Int {
+  lower        | "07-az.pdf"    | 1
+  upper        | "07-AZ.PDF"    | 1
+  mixed        | "07-aZ.pdf"    | 1
+  other_lower  | "007-az.pdf"   | 2
+  other_mixed  | "007-Az.pdf"   | 2
+  lower_accent | "07-é.pdf"     | 3
+  upper_accent | "07-É.pdf"     | 4
+}
+
+test "a survey flags just the copies of forms whose names differ only in case" (
+  drawn: List<(Folder, Spelling)>,
+  lists_all: Bool,
+) with scenarios {
+  files = Set.of(drawn).keys().filter(((folder, _)) => folder != :outside)
+  expected = files
+    .filter(((_, one)) => files.any(((_, other)) => one != other and one.group == other.group))
+    .map(((folder, spelling)) => "{folder.prefix}{spelling.file_name}")
+  with_tool(() => {
+    for (folder, spelling) in files { write_file("store/{folder.prefix}{spelling.file_name}", "") }
+
+    // These aren't forms, whatever their names.
+    io.make_folders("store")
+    file_details.make_pipe("store/07-az.Pdf", 0o600)
+    file_details.make_symlink("07-az.Pdf", "store/007-az.Pdf")
+
+    // Every folder is searched and all copies are equal, so nothing else needs attention.
+    result = run_command("survey store . 7 07 0007 00/07 {if lists_all { "--all" } else { "" }}")
+    flagged = result.stdout.lines()
+      .filter(line => line.ends_with("; another form's name differs only in case"))
+      .filter_map(line => line.split('\t').get(1))
+    expect flagged.sorted().join(" ") == expected.sorted().join(" ")
+    expect result.exit_code == if expected.is_empty() { 0 } else { 1 }
+  })
+}
+
 test "a run that can't start exits with 2" with scenarios {
   with_tool(() => {
     write_file("file", "")
