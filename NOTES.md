@@ -1,7 +1,6 @@
 # Notes
 
 ## Open questions for the owner
-- **Does the store's disk ignore case, as a Windows share does?** We assume not, and don't check. If it does, don't rely on a survey: with 42/0042.PDF in front of two copies named 0042.pdf, it calls the second reachable and the third harmless, and exits with 0. The alternative is to match names as that disk does.
 - **Is any folder mounted twice in the store?** We assume not. Its files would pass for harmless copies of themselves, and removing one would remove both. The alternative is to call such a run incomplete.
 - **Is a link with a form's name a form?** We assume not, so a trial doesn't count a form that exists only as such a link, and a survey doesn't say when one is misplaced. The alternative is to class links as we do files.
 - **Should a form that can't be read need attention?** We assume not, since the desk's software may have other rights than the survey does. The alternative is to open every form.
@@ -18,6 +17,7 @@
 5. The store is never changed, apart from the access times that any reading updates.
 6. A run that couldn't see everything says so, and never passes for a complete one. That includes one that may have missed a form because of a move that the disk shows, or a link that leads nowhere.
 7. A proposed scheme's report accounts for every form once.
+8. A survey is never clean while two forms' names differ only in case.
 
 ## Other rules
 - A symbolic link is always classed as unrecognized, and a file of the same name that the lookup reaches through it counts as being in its place.

@@ -41,6 +41,8 @@ A file's line has its class, its path and a reason, with tabs between them. `--a
 - **misplaced:** no scheme leads to it.
 - **unrecognized:** its name has no member number, or it isn't a regular file.
 
+If two forms' names differ only in the case of the letters A to Z, as 0042.PDF and 0042.pdf do, every copy of either is listed, even a reachable one. Its reason ends with `; another form's name differs only in case`. Unrecognized files and folders' names play no part in that.
+
 ## Trying proposed schemes
 Each scheme is tried by itself, as if one copy of every form were filed by it.
 ```console
@@ -65,7 +67,7 @@ scheme {first:2}/{first:3-4}
 | Code | Meaning |
 |-|-|
 | 0 | Nothing needs attention. |
-| 1 | A survey found a misplaced form, a hidden copy that differs or is linked, or a regular file that it doesn't recognize. Or a proposed scheme has no folder for some form. |
+| 1 | A survey found a misplaced form, a hidden copy that differs or is linked, a regular file that it doesn't recognize, or two forms whose names differ only in case. Or a proposed scheme has no folder for some form. |
 | 2 | The command line is wrong, the store can't be opened, or the output was lost. |
 | 3 | The report is incomplete: something couldn't be read, a link leads nowhere or leaves the store, or a folder gained, lost or renamed an entry during the run. Standard error says what. |
 | 141 | A survey's reader stopped early, as `head` does. A trial exits with 2 for that. |
@@ -79,7 +81,7 @@ scheme {first:2}/{first:3-4}
 - **A hidden copy is called harmless only if it and the first copy were both opened, and all their bytes were equal.** It's said to differ only if they weren't, and neither verdict trusts the sizes that the disk reports. That supposes that neither changes while it's read, so both files' sizes, modification times and change times are checked around every comparison. A write that moves none of those would be missed: one through a memory mapping, one already under way, or one within a tick of the disk's clock of the last. Joining a file's path to the store's, to open it, is only tested. So is the rule that a linked copy isn't harmless.
 - **A survey is incomplete if anything went unseen:** the scan recorded a failure, a link that it recorded couldn't be followed or at that moment led nowhere or to a file or folder outside the store, a class is unsure, or a hidden copy is unchecked. The first two hold for a trial too. That the scan records every link and all that it couldn't read, and that a run is incomplete only when something went unseen, are only tested.
 - **A survey or trial is incomplete if a folder's size, modification time or change time isn't as the scan recorded it.** They're checked after the scan, and after a survey's last comparison. That the scan records them for every folder, before listing it, is only tested. A change that moves none of the three is missed: one within a tick of the disk's clock of that folder's last change (a few milliseconds, or 2 s on FAT), or any on a disk that caches folders' times or doesn't keep them, as a network share may. There, survey a snapshot or an idle store.
-- **A complete survey is clean just when every file is reachable, a harmless copy, a link or a special file.**
+- **A complete survey is clean just when every file is reachable, a harmless copy, a link or a special file, and no two forms that the scan lists have names that differ only in case.** The files that are picked out for their case are just the copies of such forms.
 - **A trial counts each form that the scan lists once,** however many copies it has, in its own folder or as having none, for every scheme that was typed. The counts of members and subfolders, the statistics and whether a trial needs attention are only tested.
 
 The proofs stop before anything is printed. The reports' lines, and the number that each outcome exits with, are only tested. The tests include a simple model on generated stores with links, pipes and schemes in any order, the removal of every harmless copy from such a store, folders locked in each way, a disk that fails at each call in turn, a copy or a link that's changed before each call in turn, and scripts on a real disk.

@@ -83,11 +83,14 @@ fn run_survey(folder: Path, desk: Desk, options: SurveyOptions) -> Outcome {
   claim if succeeds and result != :incomplete { store_stood_still() }
   claim before survey.class_files(_, _, _) { store.Store.check_folders never called }
 
-  // Otherwise, it's clean just if the desk can reach all that the store holds.
+  // Otherwise, it's clean just if the store has no twins, and the desk can reach all that it holds.
   claim if succeeds and result != :incomplete {
     any survey.class_files(_, _, _) returned findings {
-      is_clean = every finding in findings { holds_nothing_out_of_reach(finding.class) }
-      result == if is_clean { :clean } else { :needs_attention }
+      any store.scan(_, _) returned scanned {
+        is_clean = twins.are_absent(scanned.files, desk.naming)
+          and every finding in findings { holds_nothing_out_of_reach(finding.class) }
+        result == if is_clean { :clean } else { :needs_attention }
+      }
     }
   }
 
@@ -98,19 +101,22 @@ fn run_survey(folder: Path, desk: Desk, options: SurveyOptions) -> Outcome {
 
   var gaps = List<Gap>()
   scanned = store.scan(folder, edit gaps)
+  twin_paths = twins.paths_in(scanned.files, desk.naming)
   findings = survey.class_files(scanned, desk, edit gaps)
   scanned.check_folders(edit gaps)
   io.with_stdout(add => {
     for finding in findings {
-      if options.all or not finding.is_sure or finding.class is not :reachable(_) {
-        add(survey_report.line_for(finding))
+      has_twin = twin_paths.has(finding.path)
+      if options.all or has_twin or not finding.is_sure or finding.class is not :reachable(_) {
+        add(survey_report.line_for(finding, has_twin))
       }
     }
 
     add(survey_report.summary(findings, desk.schemes.size))
   })
 
-  conclude(gaps, findings.any(finding => survey.needs_attention(finding.class)))
+  has_trouble = findings.any(finding => survey.needs_attention(finding.class))
+  conclude(gaps, has_trouble or not twin_paths.is_empty())
 }
 
 fn run_trial(folder: Path, naming: Naming, proposals: [Scheme], options: TrialOptions) -> Outcome {

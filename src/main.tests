@@ -626,6 +626,15 @@ test "a trial counts names that differ only in case as two forms" with scenarios
   })
 }
 
+test "an incomplete survey still lists names that differ only in case" with scenarios {
+  with_tool(() => {
+    for path in ["store/42/0042.PDF", "store/0042.pdf"] { write_file(path, "") }
+    file_details.make_symlink("gone", "store/new")
+    result = run_command(survey_command)
+    expect result.exit_code == 3 and result.stdout.count("differs only in case\n") == 2
+  })
+}
+
 // Names that differ only in case are in the same group.
 table Spelling | file_name: Str | group: Int {
   lower        | "07-az.pdf"    | 1

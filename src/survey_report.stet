@@ -4,9 +4,10 @@ import ./store { Gap }
 import ./survey { Class, Finding }
 
 // The class, the path and the reason, with tabs between them.
-pub fn line_for(finding: Finding) -> Text {
+pub fn line_for(finding: Finding, has_twin: Bool) -> Text {
   doubt = if finding.is_sure { "" } else { "unsure: " }
-  "{name_of(finding.class)}\t{escape(finding.path)}\t{doubt}{reason_for(finding.class)}\n"
+  twin = if has_twin { "; another form's name differs only in case" } else { "" }
+  "{name_of(finding.class)}\t{escape(finding.path)}\t{doubt}{reason_for(finding.class)}{twin}\n"
 }
 
 table name_of(class: Class) -> Str {
