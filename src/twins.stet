@@ -42,6 +42,12 @@ pub fn paths_in(files: Map<Text, Kind>, naming: Naming) -> Set<Text> {
       is_form(found, files, naming) and is_ambiguous(file_name(found).lower_ascii(), files, naming)
     }
 
+    invariant every done: Text {
+      if is_form(done, files, naming) and not _rest.has(done) {
+        paths.has(done) == ambiguous.has(file_name(done).lower_ascii())
+      }
+    }
+
     name = form_name(path, kind, naming) else continue
     if ambiguous.has(name.lower_ascii()) { paths.add(path) }
   }
