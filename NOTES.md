@@ -1,14 +1,5 @@
 # Notes
 
-## Open questions for the owner
-- **Is any folder mounted twice in the store?** We assume not. Its files would pass for harmless copies of themselves, and removing one would remove both. The alternative is to call such a run incomplete.
-- **Is a link with a form's name a form?** We assume not, so a trial doesn't count a form that exists only as such a link, and a survey doesn't say when one is misplaced. The alternative is to class links as we do files.
-- **Should a form that can't be read need attention?** We assume not, since the desk's software may have other rights than the survey does. The alternative is to open every form.
-- **What are the three schemes?** The spec doesn't give them, so they're typed on the command line. A scheme can use fixed text and runs of digits from either end of the number, but no arithmetic.
-- **How are forms named?** We assume that a name begins with the member's number, perhaps after a fixed prefix, and that the desk's software asks for a form by its whole file name. So two files are copies of one form when their names are equal, byte for byte.
-- **What does the software do with a number that's too short for a scheme?** We assume that it goes on to the next scheme, and doesn't pad the number.
-- **What does the software take for a file?** We assume that it follows symbolic links, and passes over anything that doesn't lead to a regular file.
-
 ## Rules that must always hold
 1. Every file is classed as exactly one of reachable, hidden, misplaced or unrecognized.
 2. A form is called reachable only if it's the first file that the lookup finds, so no form has two reachable copies.
@@ -20,12 +11,15 @@
 8. A survey is never clean while two forms' names differ only in case.
 
 ## Other rules
-- A symbolic link is always classed as unrecognized, and a file of the same name that the lookup reaches through it counts as being in its place.
+- A scheme can use fixed text and runs of digits from either end of the number, but no arithmetic.
+- If a number is too short for a scheme, the lookup goes on to the next one, and doesn't pad it.
+- The lookup follows symbolic links, and passes over anything that doesn't lead to a regular file. A file of the same name that it reaches through a link counts as being in the link's place.
+- A link isn't a form, whatever its name. It's always classed as unrecognized, and a trial doesn't count a form that exists only as a link.
 - A link to something else in the store doesn't change the exit code, unless it makes a copy linked. Nor does a pipe, a socket or a device, or a link to one.
 - A link that leads nowhere, or loops, is one place that couldn't be examined, even if no scheme leads through it. The lookup passes over it, so no other file's line is marked unsure.
 - A link that can't be followed makes a run incomplete, even if no scheme leads through it. That includes one whose absolute path is longer than Linux's limit of 4,095 bytes.
 - What a link leads to outside the store isn't classed or counted, but it can hide a copy inside, and is compared with it. It's shown by its absolute path.
-- Each name of a hard-linked file counts as a copy. The walk enters mounted disks, so the same goes for a folder that's mounted twice.
+- Each name of a hard-linked file counts as a copy. The walk enters mounted disks, but a folder that's mounted twice isn't supported.
 - A hidden copy that couldn't be compared is "unchecked", and never harmless. That includes one where either file changed while it was read, even in its mode or owner, or where a link has since appeared in either path.
 - The summary has a count of linked copies only if there are any. Any link in the store makes a copy linked if its name differs, even one that isn't a form's name.
 - If a place in the lookup can't be examined, files are classed as if it were empty. Where that could matter, the reason begins with `unsure:`, and the file is listed even if it's reachable.

@@ -1,6 +1,6 @@
 # Buckets from Three Eras
 
-`buckets` surveys a store of scanned forms that are filed in folders by member number, and finds those that the desk's lookup can no longer reach. It also tries proposed schemes on the real numbers. It only reads. Before you remove a copy on its word, see the open questions in NOTES.md.
+`buckets` surveys a store of scanned forms that are filed in folders by member number, and finds those that the desk's lookup can no longer reach. It also tries proposed schemes on the real numbers. It only reads. Before you remove a copy on its word, see [Removing copies](#removing-copies).
 
 `stet build` writes the program to tmp/main. Copy it onto your PATH as `buckets`.
 
@@ -43,6 +43,12 @@ A file's line has its class, its path and a reason, with tabs between them. `--a
 
 If two forms' names differ only in the case of the letters A to Z, as 0042.PDF and 0042.pdf do, every copy of either is listed, even a reachable one. Its reason ends with `; another form's name differs only in case`. Unrecognized files and folders' names play no part in that.
 
+## Removing copies
+Remove a harmless copy only on the word of a complete survey, and mind these limits.
+- **A folder that's mounted twice in the store isn't supported.** Its files can pass for harmless copies of themselves, and removing one would remove both.
+- **Names are matched byte for byte,** and so are folders' names. A desk or a disk that ignores case may find another file first than the survey does, so settle any names that differ only in case beforehand.
+- **A change during a run is noticed only if the disk's timestamps show it.** They may not show one within a tick of the disk's clock of the same folder's last change (a few milliseconds, or 2 s on FAT), or any on a disk that caches folders' times or doesn't keep them, as a network share may. If that could matter, survey a snapshot or an idle store.
+
 ## Trying proposed schemes
 Each scheme is tried by itself, as if one copy of every form were filed by it.
 ```console
@@ -80,10 +86,10 @@ scheme {first:2}/{first:3-4}
 - **Leading zeros are kept,** from a file's name to the paths that a survey tries and the folders that a trial counts. The number is every digit at its place in the name, and a scheme's fields copy exactly the digits that they name. A scheme with `{number}` never puts 42 and 042 in one folder. Parsing a scheme's text into its fields is only tested.
 - **A hidden copy is called harmless only if it and the first copy were both opened, and all their bytes were equal.** It's said to differ only if they weren't, and neither verdict trusts the sizes that the disk reports. That supposes that neither changes while it's read, so both files' sizes, modification times and change times are checked around every comparison. A write that moves none of those would be missed: one through a memory mapping, one already under way, or one within a tick of the disk's clock of the last. Joining a file's path to the store's, to open it, is only tested. So is the rule that a linked copy isn't harmless.
 - **A survey is incomplete if anything went unseen:** the scan recorded a failure, a link that it recorded couldn't be followed or at that moment led nowhere or to a file or folder outside the store, a class is unsure, or a hidden copy is unchecked. The first two hold for a trial too. That the scan records every link and all that it couldn't read, and that a run is incomplete only when something went unseen, are only tested.
-- **A survey or trial is incomplete if a folder's size, modification time or change time isn't as the scan recorded it.** They're checked after the scan, and after a survey's last comparison. That the scan records them for every folder, before listing it, is only tested. A change that moves none of the three is missed: one within a tick of the disk's clock of that folder's last change (a few milliseconds, or 2 s on FAT), or any on a disk that caches folders' times or doesn't keep them, as a network share may. There, survey a snapshot or an idle store.
+- **A survey or trial is incomplete if a folder's size, modification time or change time isn't as the scan recorded it.** They're checked after the scan, and after a survey's last comparison. Reading them from the right folder, and that the scan records them for every folder before listing it, are only tested. A change that moves none of the three is missed.
 - **A complete survey is clean just when every file is reachable, a harmless copy, a link or a special file, and no two forms that the scan lists have names that differ only in case.** The files that are picked out for their case are just the copies of such forms.
 - **A trial counts each form that the scan lists once,** however many copies it has, in its own folder or as having none, for every scheme that was typed. The counts of members and subfolders, the statistics and whether a trial needs attention are only tested.
 
-The proofs stop before anything is printed. The reports' lines, and the number that each outcome exits with, are only tested. The tests include a simple model on generated stores with links, pipes and schemes in any order, the removal of every harmless copy from such a store, folders locked in each way, a disk that fails at each call in turn, a copy or a link that's changed before each call in turn, and scripts on a real disk.
+The proofs stop before anything is printed. The reports' lines, and the number that each outcome exits with, are only tested. The tests include a simple model on generated stores with links, pipes and schemes in any order, the removal of every harmless copy from such a store, folders locked in each way, a disk that fails at each call in turn, a copy or a link that's changed, or a form or a folder that's moved, before each call in turn, and scripts on a real disk.
 
-Measured by hand with a warm cache, a survey of a million files, with 100,000 pairs of 2 KB copies, took 2.5 s and 180 MB. With every form behind a link, it took 6.1 s and 300 MB.
+Measured by hand with a warm cache, a survey of a million files, with 100,000 pairs of 2 KB copies, took about 3 s and 180 MB. With every form behind a link, it took about 10 s and 380 MB. One of 200,000 forms, each in its own folder, took 2.4 s and 60 MB.
