@@ -86,7 +86,7 @@ scheme {first:2}/{first:3-4}
 - **Leading zeros are kept,** from a file's name to the paths that a survey tries and the folders that a trial counts. The number is every digit at its place in the name, and a scheme's fields copy exactly the digits that they name. A scheme with `{number}` never puts 42 and 042 in one folder. Parsing a scheme's text into its fields is only tested.
 - **A hidden copy is called harmless only if it and the first copy were both opened, and all their bytes were equal.** It's said to differ only if they weren't, and neither verdict trusts the sizes that the disk reports. That supposes that neither changes while it's read, so both files' sizes, modification times and change times are checked around every comparison. A write that moves none of those would be missed: one through a memory mapping, one already under way, or one within a tick of the disk's clock of the last. Joining a file's path to the store's, to open it, is only tested. So is the rule that a linked copy isn't harmless.
 - **A survey is incomplete if anything went unseen:** the scan recorded a failure, a link that it recorded couldn't be followed or at that moment led nowhere or to a file or folder outside the store, a class is unsure, or a hidden copy is unchecked. The first two hold for a trial too. That the scan records every link and all that it couldn't read, and that a run is incomplete only when something went unseen, are only tested.
-- **A survey or trial is incomplete if a folder's size, modification time or change time isn't as the scan recorded it.** They're checked after the scan, and after a survey's last comparison. Reading them from the right folder, and that the scan records them for every folder before listing it, are only tested. A change that moves none of the three is missed.
+- **A survey or trial is incomplete unless each folder that the scan stamped is found with the same stamp again.** The rest is only tested: that a stamp is the folder's size, modification time and change time, that every folder gets one before it's listed, and that they're checked after the last of the reading. A change that moves none of the three is missed.
 - **A complete survey is clean just when every file is reachable, a harmless copy, a link or a special file, and no two forms that the scan lists have names that differ only in case.** The files that are picked out for their case are just the copies of such forms.
 - **A trial counts each form that the scan lists once,** however many copies it has, in its own folder or as having none, for every scheme that was typed. The counts of members and subfolders, the statistics and whether a trial needs attention are only tested.
 
