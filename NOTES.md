@@ -5,10 +5,12 @@
 2. A form is called reachable only if it's the first file that the lookup finds, so no form has two reachable copies.
 3. Leading zeros in member numbers are always kept.
 4. A hidden copy is called harmless only when its bytes equal those of the copy that's found first. Removing the harmless copies that a complete survey lists leaves the desk with the same bytes for every form.
-5. The store is never changed, apart from the access times that any reading updates.
+5. Only `refile --apply` ever changes the store, apart from the access times that any reading updates.
 6. A run that couldn't see everything says so, and never passes for a complete one. That includes one that may have missed a form because of a move that the disk shows, or a link that leads nowhere.
 7. A proposed scheme's report accounts for every form once.
 8. A survey is never clean while two forms' names differ only in case.
+9. However a refile ends, even if it's killed, no file has been overwritten or lost, every link leads where it did, and the lookup finds the same bytes for every name that it found before.
+10. After a refile that exits with 0, the first scheme alone finds every form.
 
 ## Other rules
 - A scheme can use fixed text and runs of digits from either end of the number, but no arithmetic.
@@ -30,3 +32,10 @@
 - Each place is looked up once, so all of a form's copies are classed by the same answer, even if a link changes or fails for a moment.
 - Files are listed folder by folder, in byte order of their names. In a listed path, each byte of a backslash, a control character or invalid UTF-8 is printed as `\xhh`.
 - A trial includes misplaced forms, and passes over unrecognized files without changing its exit code. Its statistics cover only the folders that would hold a form.
+- A form is at home if the first scheme finds it through a link, or finds it though another form's name differs only in case.
+- A refile's plan reads only what it needs. The lookup stops at its first file. A lost form's copies are compared only if no earlier reason holds it, each with the first, until one differs. One of those that's written before the plan ends makes the run incomplete.
+- A copy has changed since the plan if it's another file, or its size, modification time or change time has moved, as after a chmod. A refile's own move of another of its hard links doesn't count.
+- A form's lookup has changed if it stops at another scheme or another file, or finds a form that was lost. A copy that comes or goes further down the order doesn't count.
+- A new folder is made as `.refile-NAME`, and renamed to NAME once it has its mode and owner. A kill can leave that empty folder behind, and a rerun uses it. If it holds anything, the move fails.
+- A folder that was made for a move stays, even if the move then fails.
+- A refile syncs its moves to the disk before its summary. If that fails, standard error says why, and it exits with 3.
