@@ -9,6 +9,9 @@ pub type Probe =
 // How one copy of a form fares in the lookup. `scheme` is a position in the lookup order, from 0.
 pub type Placement = reachable(scheme: Size) | hidden(behind: Text) | misplaced(found: Text?)
 
+// Where the lookup stops for a form.
+pub data Found { scheme: Size, path: Text }
+
 fn Probe.leads_to(self, path: Str) -> Bool { self is :file(found) and found == path }
 
 // Whether the lookup stops at this scheme, with the file at `path`.

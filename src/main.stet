@@ -5,6 +5,8 @@ import system
 import ./crowding
 import ./crowding_report
 import ./names { Naming }
+import ./planning
+import ./refile_report
 import ./schemes { Scheme }
 import ./store { Gap }
 import ./survey { Desk }
@@ -32,6 +34,8 @@ type Command =
   | survey(store: cli.File, scheme: SchemeSources, SurveyOptions)
   // show how full each proposed scheme's folders would be
   | trial(store: cli.File, scheme: SchemeSources, TrialOptions)
+  // plan to move every form to its place under the first scheme
+  | refile(store: cli.File, scheme: SchemeSources)
 
 data SurveyOptions {
   all: Bool,  // list the reachable files too
@@ -152,6 +156,17 @@ fn run_trial(folder: Path, naming: Naming, proposals: [Scheme], options: TrialOp
   conclude(gaps, leaves_forms_out)
 }
 
+fn run_refile(folder: Path, desk: Desk) -> Outcome {
+  var gaps = List<Gap>()
+  scanned = store.scan(folder, edit gaps)
+  plan = planning.plan_for(scanned, desk, edit gaps)
+  scanned.check_folders(edit gaps)
+  if not gaps.is_empty() { return conclude(gaps, true) }
+
+  io.write_stdout(refile_report.preview(plan))
+  if plan.strays.is_empty() { :clean } else { :needs_attention }
+}
+
 // Warns of anything that the run couldn't see, which outranks whatever it found.
 fn conclude(gaps: [Gap], needs_attention: Bool) -> Outcome {
   claim if succeeds { (result == :incomplete) == not gaps.is_empty() }
@@ -191,6 +206,8 @@ fn run(options: Options) -> Outcome {
       run_survey(folder.path(), Desk { naming, schemes: parse_schemes(sources) }, survey_options)
     :trial(folder, sources, trial_options) =>
       run_trial(folder.path(), naming, parse_schemes(sources), trial_options)
+    :refile(folder, sources) =>
+      run_refile(folder.path(), Desk { naming, schemes: parse_schemes(sources) })
   }
 }
 

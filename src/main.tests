@@ -6,7 +6,7 @@ import server/scenarios { CommandResult, main_host, run_command, write_file }
 import ./contents
 import ./model { Era, Eras, Folder, Model, Oddities, Scan, folder_for }
 
-fn with_tool(scene: fn()) { scenarios.run(main, autostart: false, scene) }
+pub fn with_tool(scene: fn()) { scenarios.run(main, autostart: false, scene) }
 
 const survey_command = `survey store {last:2} {first:2}/{first:3-4} .`
 
@@ -199,7 +199,7 @@ test "a link that leaves the store or can't be followed makes a run incomplete" 
 }
 
 // Runs a command for each of its file operations, and has the desk change the store just before it.
-fn run_during(
+pub fn run_during(
   command: Str,
   set_up: fn() fails io.Error,
   change: concurrent fn() fails io.Error,
@@ -249,7 +249,7 @@ test "a copy that's written during the comparison isn't called harmless" with sc
 }
 
 // Changes a file and then puts its modification time back, as `cp -p` and `rsync -t` can.
-fn keeping_time(path: Path, change: fn() fails io.Error) {
+pub fn keeping_time(path: Path, change: fn() fails io.Error) {
   before = file_details.metadata(path, follow: false) else panic("the test made this file")
   change()
   file_details.set_times(path, before.modified, before.accessed)

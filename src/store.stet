@@ -159,6 +159,8 @@ fn Store.stamp_at(self, path: Str) -> Stamp? {
   stamps.stamp_of_folder(folder)
 }
 
+pub fn Store.folder_paths(self) -> Set<Text> { Set.of(@folders.map(folder => folder.path)) }
+
 // What the system said was at each path that the walk couldn't follow.
 pub type Answers = Map<Text, Probe>
 

@@ -239,7 +239,7 @@ spec fn was_unchanged(name: Str) -> Bool {
 }
 
 // The desk may be at work, so this fails if either file is written while it's being read.
-fn have_same_bytes(store: Store, hidden: Str, first: Str) -> Bool {
+pub fn have_same_bytes(store: Store, hidden: Str, first: Str) -> Bool {
   claim if succeeds { were_compared(store, hidden, first, result) }
 
   // Both files are stamped before the comparison, and checked after it.
