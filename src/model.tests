@@ -1,4 +1,4 @@
-// A simple model of a store with links, for main.tests. It uses none of the program's code.
+// A simple model of a store with links, for the tests of main. It uses none of the program's code.
 import file_details
 import io
 
@@ -217,4 +217,47 @@ pub fn Model.forms(self) -> List<Form> {
   Form.all.filter(form => @entries.any((place, entry) => {
     place.form == form and place.folder != :outside and entry is :scan(_)
   }))
+}
+
+// What a refile does about a form that isn't at home.
+pub data Decision { chosen: Place, is_lost: Bool, verdict: Verdict }
+pub type Verdict = move(home: Place) | held(reason: Text)
+
+// Returns a decision for each form that isn't at home, in order of name.
+pub fn Model.plan(self, eras: [Era]) -> List<Decision> {
+  @forms().sorted_by(form => form.file_name).filter_map(form => @decide(form, eras))
+}
+
+fn Model.decide(self, form: Form, eras: [Era]) -> Decision? {
+  tried = eras.map(era => @open(Place { folder: try folder_for(era, form), form }))
+  if tried[0] is not none { return none }
+
+  copies = @entries.keys()
+    .filter(place => place.form == form and place.folder != :outside)
+    .filter(place => @entries[place] is :scan(_))
+    .sorted_by(place => place.path().replace("/", " "))  // A folder's files are listed together.
+  found = tried.filter_map(place => place).first()
+  chosen = found else copies[0]
+  is_linked = @entries.any((place, entry) => {
+    place.folder != :outside and entry is :link(_) and @open(place) == chosen
+  })
+
+  verdict: Verdict = match folder_for(eras[0], form).map(folder => Place { folder, form }) {
+    none => :held("the number is too short")
+    some(_) if found is none and copies.any(other => @entries[other] != @entries[chosen]) =>
+      :held("its copies differ")
+    some(_) if is_linked => :held("a link leads here")
+    some(home) if @entries.has(home) or @folder_links.has(home.folder) =>
+      :held("{home.path()} is blocked")
+    some(home) => :move(home)
+  }
+
+  Decision { chosen, is_lost: found is none, verdict }
+}
+
+pub fn Decision.line(self) -> Text {
+  match @verdict {
+    :move(home) => "move\t{@chosen.path()}\t{home.path()}\n"
+    :held(reason) => "held\t{@chosen.path()}\t{reason}\n"
+  }
 }

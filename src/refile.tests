@@ -4,6 +4,7 @@ import io
 import system
 import server/scenarios { CommandResult, run_command, write_file }
 import ./main { with_tool }
+import ./model { Era, Eras, Model, Oddities, Scan }
 
 const three_eras = `store {last:2} {first:2}/{first:3-4} .`
 const two_eras = `store {last:2} old`
@@ -105,4 +106,47 @@ test "a plan doesn't need the bytes of a form that's found, has one copy or is h
     expect result.exit_code == 1
     expect result.stdout.ends_with("  1 at home\n  2 to move (1 to recover)\n  1 held\n")
   })
+}
+
+fn store_and(eras: [Era]) -> Text { "store {eras.map(era => era.source).join(" ")}" }
+
+fn check_refile(disk: Model, eras: [Era]) {
+  plan = disk.plan(eras)
+  moves = plan.filter(decision => decision.verdict is :move(_))
+  stdout = plan.map(decision => decision.line()).join("") + """
+    {disk.forms().size.with_noun("form", "forms")}
+      {disk.forms().size - plan.size} at home
+      {moves.size} to move ({moves.count(move => move.is_lost)} to recover)
+      {plan.size - moves.size} held
+
+    """
+  with_tool(() => {
+    disk.write_to_disk()
+    result = run_command("refile {store_and(eras)}")
+    if disk.is_complete() {
+      expect result == CommandResult { exit_code: if plan.is_empty() { 0 } else { 1 }, stdout }
+    } else {
+      trial = run_command("trial store .")
+      expect result == CommandResult { ..trial, stdout: "{trial.stdout.lines().last() else ""}\n" }
+      expect result.exit_code == 3
+    }
+  })
+}
+
+test "a refile matches the model" (scans: List<Scan>, oddities: Oddities, eras: Eras)
+    with scenarios {
+  check_refile(Model(scans, if each(true, false) { oddities } else { [] }), eras)
+}
+
+// A generated store's links seldom all lead somewhere.
+test "a store is refiled rightly, wherever a link in it leads" with scenarios {
+  places = model.all_places().filter(place => place.folder is :top | :nested | :one_digit)
+  scans = places.map(place => Scan { place, is_signed: place.form != :second_form })
+  oddity: model.Oddity = if each(true, false) {
+    :link_to_any_form(each(model.all_places()), each(places))
+  } else {
+    :link_to_folder(each(model.Folder.all), each(model.Folder.all))
+  }
+
+  check_refile(Model(scans, [oddity]), [:last_two, :first_four])
 }
