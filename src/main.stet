@@ -4,8 +4,9 @@ import io
 import system
 import ./crowding
 import ./crowding_report
+import ./moving { Mover }
 import ./names { Naming }
-import ./planning
+import ./planning { Plan }
 import ./refile_report
 import ./schemes { Scheme }
 import ./store { Gap }
@@ -13,8 +14,14 @@ import ./survey { Desk }
 import ./survey_report
 import ./twins
 
-// The store is never changed, and nor is any other file.
-claim never uses files except [files.read]
+// Only `refile --apply` ever changes the store, or any other file.
+claim never uses files except [files.read, apply_plan]
+
+claim before apply_plan(_, _) {
+  any cli.read<Options>(_, _, _, _, _) returned options {
+    options.command is :refile(_, _, refile_options) and refile_options.apply
+  }
+}
 
 // Surveys a store of forms that are filed in folders by member number.
 //
@@ -34,8 +41,8 @@ type Command =
   | survey(store: cli.File, scheme: SchemeSources, SurveyOptions)
   // show how full each proposed scheme's folders would be
   | trial(store: cli.File, scheme: SchemeSources, TrialOptions)
-  // plan to move every form to its place under the first scheme
-  | refile(store: cli.File, scheme: SchemeSources)
+  // move every form to its place under the first scheme
+  | refile(store: cli.File, scheme: SchemeSources, RefileOptions)
 
 data SurveyOptions {
   all: Bool,  // list the reachable files too
@@ -45,12 +52,17 @@ data TrialOptions {
   top: Count = 3,  // how many of the fullest folders to name
 }
 
+data RefileOptions {
+  apply: Bool,  // make the moves, and don't just print the plan
+}
+
 type Count = Int where it >= 1
 type SchemeSources = List<Text> where it.size > 0
 
 Options is cli.Cli { command as "COMMAND" }
 SurveyOptions is cli.Cli { all as "-a --all" }
 TrialOptions is cli.Cli
+RefileOptions is cli.Cli
 
 table Outcome     | exit_code: u8 {
   clean           | 0
@@ -156,15 +168,53 @@ fn run_trial(folder: Path, naming: Naming, proposals: [Scheme], options: TrialOp
   conclude(gaps, leaves_forms_out)
 }
 
-fn run_refile(folder: Path, desk: Desk) -> Outcome {
+fn run_refile(folder: Path, desk: Desk, options: RefileOptions) -> Outcome {
   var gaps = List<Gap>()
   scanned = store.scan(folder, edit gaps)
   plan = planning.plan_for(scanned, desk, edit gaps)
   scanned.check_folders(edit gaps)
   if not gaps.is_empty() { return conclude(gaps, true) }
+  if options.apply { return apply_plan(folder, plan) }
 
   io.write_stdout(refile_report.preview(plan))
   if plan.strays.is_empty() { :clean } else { :needs_attention }
+}
+
+// Each line is written before the next move, so this stops as soon as the output is lost.
+fn apply_plan(folder: Path, plan: Plan) -> Outcome {
+  // No file is written, removed or replaced.
+  claim never uses files except [
+    files.read,
+    io.Folder.open_to_edit,
+    io.Folder.make_folders,
+    io.Folder.rename_new,
+    io.Folder.sync_all,
+  ]
+
+  var mover = Mover(folder), tally = refile_report.Tally {}
+  for stray in plan.strays {
+    io.write_stdout(match stray.action {
+      :hold(hold) => refile_report.held_line(stray, hold)
+      :move(home) => if mover.move(stray, home) is some(failure) {
+        tally.failed += 1
+        refile_report.failed_line(stray, failure)
+      } else {
+        tally.moved += 1
+        if stray.found is none { tally.recovered += 1 }
+        refile_report.moved_line(stray, home)
+      }
+    })
+  }
+
+  var is_synced = true
+  mover.sync() catch e {
+    io.print_error("buckets: couldn't sync {e}")
+    is_synced = false
+  }
+
+  io.write_stdout(refile_report.summary(plan, tally))
+  if tally.failed > 0 or not is_synced { return :incomplete }
+  if tally.moved == plan.strays.size { :clean } else { :needs_attention }
 }
 
 // Warns of anything that the run couldn't see, which outranks whatever it found.
@@ -206,8 +256,8 @@ fn run(options: Options) -> Outcome {
       run_survey(folder.path(), Desk { naming, schemes: parse_schemes(sources) }, survey_options)
     :trial(folder, sources, trial_options) =>
       run_trial(folder.path(), naming, parse_schemes(sources), trial_options)
-    :refile(folder, sources) =>
-      run_refile(folder.path(), Desk { naming, schemes: parse_schemes(sources) })
+    :refile(folder, sources, refile_options) =>
+      run_refile(folder.path(), Desk { naming, schemes: parse_schemes(sources) }, refile_options)
   }
 }
 

@@ -55,7 +55,8 @@ test "harmless copies leave a store clean, if the naming options fit it" with sc
 test "a folder that can be searched but not read still hides later copies" with scenarios {
   with_tool(() => {
     for path in ["store/42/0042.pdf", "store/0042.pdf"] { write_file(path, "") }
-    main_host().edit_disk(disk => { disk.denied = ["store/42"] })
+    file_details.chmod("store/42/0042.pdf", 0)
+    file_details.chmod("store/42", 0o111)
     result = run_command(survey_command)
     expect result.exit_code == 3
     expect result.stdout.starts_with("hidden\t0042.pdf\tnot compared with 42/0042.pdf\n")

@@ -46,7 +46,7 @@ pub fn all_places() -> List<Place> {
 }
 
 fn Folder.path(self) -> Text { @prefix.trim_suffix("/") }
-fn Place.path(self) -> Text { "{@folder.prefix}{@form.file_name}" }
+pub fn Place.path(self) -> Text { "{@folder.prefix}{@form.file_name}" }
 
 pub data Scan { place: Place, is_signed: Bool }
 
@@ -260,4 +260,15 @@ pub fn Decision.line(self) -> Text {
     :move(home) => "move\t{@chosen.path()}\t{home.path()}\n"
     :held(reason) => "held\t{@chosen.path()}\t{reason}\n"
   }
+}
+
+pub fn Model.move(edit self, from: Place, to: Place) {
+  @entries[to] = @entries[from]
+  @remove(from.path())
+}
+
+pub fn Model.where_links_lead(self) -> List<Place?> {
+  all_places()
+    .filter(place => place.folder != :outside and @entries.get(place) is some(:link(_)))
+    .map(place => @follow(place))
 }

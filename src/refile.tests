@@ -2,7 +2,7 @@
 import file_details
 import io
 import system
-import server/scenarios { CommandResult, run_command, write_file }
+import server/scenarios { CommandResult, main_host, run_command, write_file }
 import ./main { with_tool }
 import ./model { Era, Eras, Model, Oddities, Scan }
 
@@ -21,8 +21,8 @@ fn write_three_eras() {
   write_file("store/Thumbs.db", "")
 }
 
-test "a plan lists each form that isn't at home, and sums up" with scenarios {
-  stdout = """
+test "a refile prints its plan, and makes the moves only with --apply" with scenarios {
+  plan = """
     move\t0000007.pdf\t07/0000007.pdf
     move\t77/10/0077100.pdf\t00/0077100.pdf
     move\t00/77/0077146-w4.pdf\t46/0077146-w4.pdf
@@ -32,9 +32,143 @@ test "a plan lists each form that isn't at home, and sums up" with scenarios {
       0 held
 
     """
+  moves = """
+    moved\t0000007.pdf\t07/0000007.pdf
+    moved\t77/10/0077100.pdf\t00/0077100.pdf
+    moved\t00/77/0077146-w4.pdf\t46/0077146-w4.pdf
+    4 forms
+      1 at home
+      3 moved (1 recovered)
+      0 held
+
+    """
+  survey = """
+    misplaced\t00/00/0077146-w4.pdf\tthe lookup finds 46/0077146-w4.pdf
+    reachable\t00/0077100.pdf\tfound by scheme 1
+    hidden\t00/12/0012345-w4.pdf\tharmless, same bytes as 45/0012345-w4.pdf
+    hidden\t0077146-w4.pdf\tdiffers from 46/0077146-w4.pdf
+    reachable\t07/0000007.pdf\tfound by scheme 1
+    reachable\t45/0012345-w4.pdf\tfound by scheme 1
+    reachable\t46/0077146-w4.pdf\tfound by scheme 1
+    unrecognized\tThumbs.db\tno member number in its name
+    misplaced\tinbox/0077100.pdf\tthe lookup finds 00/0077100.pdf
+    9 files
+      4 reachable (4 by scheme 1, 0 by scheme 2, 0 by scheme 3)
+      2 hidden (1 harmless, 1 different, 0 unchecked)
+      2 misplaced (0 lost)
+      1 unrecognized
+
+    """
   with_tool(() => {
     write_three_eras()
-    expect run_command("refile {three_eras}") == CommandResult { exit_code: 1, stdout }
+    expect run_command("refile {three_eras}") == CommandResult { exit_code: 1, stdout: plan }
+    expect run_command("refile {three_eras} --apply") == CommandResult { stdout: moves }
+    expect run_command("survey {three_eras} --all")
+      == CommandResult { exit_code: 1, stdout: survey }
+    expect run_command(`refile store {last:2}`)
+      == CommandResult { stdout: "4 forms\n  4 at home\n  0 to move (0 to recover)\n  0 held\n" }
+  })
+}
+
+test "held forms don't stop the others from moving" with scenarios {
+  stdout = """
+    held\tx/0042.PDF\tanother form's name differs only in case
+    held\told/0042.pdf\tanother form's name differs only in case
+    held\told/0043.PDF\tanother form's name differs only in case
+    held\tx/0050.pdf\tits copies differ
+    held\told/0060.pdf\t60/0060.pdf is blocked
+    moved\told/0070.pdf\t70/0070.pdf
+    held\tx/7.pdf\tthe number is too short
+    held\told/8.pdf\tthe number is too short
+    9 forms
+      1 at home
+      1 moved (0 recovered)
+      7 held
+
+    """
+  with_tool(() => {
+    for name in ["0042.pdf", "0043.PDF", "8.pdf", "0060.pdf", "0070.pdf"] {
+      write_file("store/old/{name}", "a\n")
+    }
+
+    for path in ["x/0042.PDF", "43/0043.pdf", "x/7.pdf", "x/0050.pdf", "y/0050.pdf"] {
+      write_file("store/{path}", "a\n")
+    }
+
+    for path in ["y/0042.PDF", "y/7.pdf", "z/0050.pdf"] { write_file("store/{path}", "b\n") }
+    write_file("store/60/0060.pdf/note.txt", "n\n")
+    expect run_command("refile {two_eras} --apply") == CommandResult { exit_code: 1, stdout }
+  })
+}
+
+test "a refile follows the naming options, and a survey's order and escapes" with scenarios {
+  stdout = """
+    moved\t42/M0042-a\\x09b.pdf\tM0042-a\\x09b.pdf
+    moved\ta/M0042.pdf\tM0042.pdf
+    2 forms
+      0 at home
+      2 moved (1 recovered)
+      0 held
+
+    """
+  with_tool(() => {
+    for path in ["store/a-b/M0042.pdf", "store/a/M0042.pdf"] { write_file(path, "a\n") }
+    write_file("store/42/M042.pdf", "b\n")
+    write_file("store/42/0042.pdf", "c\n")
+    write_file("store/42/M0042-a\tb.pdf", "d\n")
+    expect run_command(`refile store . {last:2} --prefix M --digits 4 --apply`)
+      == CommandResult { stdout }
+  })
+}
+
+test "a form can block its own home, and another's" with scenarios {
+  stdout = """
+    held\t0012.pdf\t12/0/0012.pdf is blocked
+    moved\t0034\t34/0/0034
+    held\t12\t12/1/12 is blocked
+    moved\t34.pdf\t34/3/34.pdf
+    4 forms
+      0 at home
+      2 moved (0 recovered)
+      2 held
+
+    """
+  with_tool(() => {
+    for name in ["12", "0012.pdf", "0034", "34.pdf"] { write_file("store/{name}", name) }
+    expect run_command(`refile store {last:2}/{first:1} . --apply`)
+      == CommandResult { exit_code: 1, stdout }
+  })
+}
+
+test "a store with no forms needs nothing" with scenarios {
+  with_tool(() => {
+    write_file("store/Thumbs.db", "")
+    expect run_command(`refile store {last:2} --apply`)
+      == CommandResult { stdout: "0 forms\n  0 at home\n  0 moved (0 recovered)\n  0 held\n" }
+  })
+}
+
+test "a move fails if it would cross disks or is refused, and the others go on" with scenarios {
+  stdout = """
+    failed\told/0041.pdf\tits home is on another disk
+    failed\tx/0042.pdf\taccess is denied
+    moved\told/0043.pdf\t43/0043.pdf
+    held\told/7.pdf\tthe number is too short
+    4 forms
+      0 at home
+      1 moved (0 recovered)
+      1 held
+      2 failed
+
+    """
+  with_tool(() => {
+    for path in ["41/Thumbs.db", "old/0041.pdf", "x/0042.pdf", "old/0043.pdf", "old/7.pdf"] {
+      write_file("store/{path}", "")
+    }
+
+    main_host().edit_disk(disk => disk.mount("store/41"))
+    file_details.chmod("store/x", 0o555)
+    expect run_command("refile {two_eras} --apply") == CommandResult { exit_code: 3, stdout }
   })
 }
 
@@ -108,9 +242,22 @@ test "a plan doesn't need the bytes of a form that's found, has one copy or is h
   })
 }
 
-fn store_and(eras: [Era]) -> Text { "store {eras.map(era => era.source).join(" ")}" }
+// Describes all that's in the store but its folders, by what a move has to keep.
+fn entries() -> Map<Text, Text> {
+  store = io.Folder.open_to_read("store")
+  var described = Map<Text, Text>()
+  for entry in store.walk(enter: _ => true) {
+    its = file_details.metadata_in(store, entry.name) else panic("it was just listed")
+    if its.kind == :folder { continue }
+    bytes = if its.kind == :file { store.read_text(entry.name) } else { "" }
+    described[entry.name] = "{(its.kind, its.user, its.group, its.mode, its.modified, bytes)}"
+  }
+
+  described
+}
 
 fn check_refile(disk: Model, eras: [Era]) {
+  command = "refile store {eras.map(era => era.source).join(" ")}"
   plan = disk.plan(eras)
   moves = plan.filter(decision => decision.verdict is :move(_))
   stdout = plan.map(decision => decision.line()).join("") + """
@@ -122,14 +269,43 @@ fn check_refile(disk: Model, eras: [Era]) {
     """
   with_tool(() => {
     disk.write_to_disk()
-    result = run_command("refile {store_and(eras)}")
-    if disk.is_complete() {
-      expect result == CommandResult { exit_code: if plan.is_empty() { 0 } else { 1 }, stdout }
-    } else {
+    before = entries()
+    result = run_command(command)
+    expect entries() == before
+    if not disk.is_complete() {
       trial = run_command("trial store .")
       expect result == CommandResult { ..trial, stdout: "{trial.stdout.lines().last() else ""}\n" }
       expect result.exit_code == 3
+      expect run_command("{command} --apply") == result and entries() == before
+      return
     }
+
+    expect result == CommandResult { exit_code: if plan.is_empty() { 0 } else { 1 }, stdout }
+    applied = run_command("{command} --apply")
+    expect applied == CommandResult {
+      exit_code: if moves.size == plan.size { 0 } else { 1 },
+      stdout: stdout
+        .replace("move\t", "moved\t")
+        .replace("to move", "moved")
+        .replace("to recover", "recovered"),
+    }
+
+    var after = copy disk, expected = copy before
+    for decision in plan {
+      :move(home) = decision.verdict else continue
+      after.move(decision.chosen, home)
+      expected[home.path()] = before[decision.chosen.path()]
+      _ = expected.swap_remove(decision.chosen.path())
+    }
+
+    // `after` is now the model of what's on the disk.
+    expect entries() == expected
+    expect after.where_links_lead() == disk.where_links_lead()
+    for at, served in disk.served(eras) {
+      expect served is none or after.served(eras)[at] == served
+    }
+
+    if applied.exit_code == 0 { expect after.plan(eras[..1]).is_empty() }
   })
 }
 

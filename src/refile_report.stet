@@ -1,36 +1,56 @@
-// Words a refile's plan.
+// Words a refile's plan, and what came of it.
 import ./escaping { escape }
+import ./moving { Failure }
 import ./planning { Hold, Plan, Stray }
+
+// The moves that recover a lost form are counted in `moved` too.
+pub data Tally { moved: Int = 0, recovered: Int = 0, failed: Int = 0 }
 
 pub fn preview(plan: Plan) -> Text {
   var text = ""
   for stray in plan.strays {
     text.add(match stray.action {
       :move(home) => line("move", stray, escape(home))
-      :hold(hold) => line("held", stray, reason_for(hold))
+      :hold(hold) => held_line(stray, hold)
     })
   }
 
   moves = plan.strays.count(stray => stray.action is :move(_))
   recoveries = plan.strays.count(stray => stray.action is :move(_) and stray.found is none)
-  text + summary(plan, "{moves.with_commas()} to move ({recoveries.with_commas()} to recover)")
+  text + totals(plan, "{moves.with_commas()} to move ({recoveries.with_commas()} to recover)")
+}
+
+pub fn moved_line(stray: Stray, home: Str) -> Text { line("moved", stray, escape(home)) }
+
+pub fn held_line(stray: Stray, hold: Hold) -> Text {
+  line("held", stray, match hold {
+    :has_twin => "another form's name differs only in case"
+    :too_short => "the number is too short"
+    :copies_differ => "its copies differ"
+    :linked => "a link leads here"
+    :blocked(home) => "{escape(home)} is blocked"
+  })
+}
+
+pub fn failed_line(stray: Stray, failure: Failure) -> Text {
+  line("failed", stray, match failure {
+    :blocked(home) => "{escape(home)} is blocked"
+    :crosses_disks => "its home is on another disk"
+    :refused(reason) => "{reason}"
+  })
 }
 
 fn line(word: Str, stray: Stray, detail: Str) -> Text {
   "{word}\t{escape(stray.chosen)}\t{detail}\n"
 }
 
-fn reason_for(hold: Hold) -> Text {
-  match hold {
-    :has_twin => "another form's name differs only in case"
-    :too_short => "the number is too short"
-    :copies_differ => "its copies differ"
-    :linked => "a link leads here"
-    :blocked(home) => "{escape(home)} is blocked"
-  }
+pub fn summary(plan: Plan, tally: Tally) -> Text {
+  moves = "{tally.moved.with_commas()} moved ({tally.recovered.with_commas()} recovered)"
+  failures = if tally.failed > 0 { "  {tally.failed.with_commas()} failed\n" } else { "" }
+  totals(plan, moves) + failures
 }
 
-fn summary(plan: Plan, moves: Str) -> Text {
+fn totals(plan: Plan, moves: Str) -> Text {
   """
     {plan.form_count.with_noun("form", "forms")}
       {(plan.form_count - plan.strays.size).with_commas()} at home
