@@ -1,5 +1,6 @@
 // The command line of `buckets`, which surveys a store of forms that are filed by member number.
 import cli
+import file_details
 import io
 import system
 import ./crowding
@@ -187,6 +188,8 @@ fn apply_plan(folder: Path, plan: Plan) -> Outcome {
     files.read,
     io.Folder.open_to_edit,
     io.Folder.make_folders,
+    io.Folder.remove_folder_if_empty,
+    file_details.set_metadata,
     io.Folder.rename_new,
     io.Folder.sync_all,
   ]

@@ -242,6 +242,58 @@ test "a plan doesn't need the bytes of a form that's found, has one copy or is h
   })
 }
 
+// Returns the mode, the owner and the group.
+fn access_to(path: Str) -> (Int, Int, Int) {
+  its = file_details.metadata(system.any_path(path), follow: false) else panic("{path} is missing")
+  (its.mode, its.user, its.group)
+}
+
+test "a new folder gets its parent's mode, owner and group, whatever the umask" with scenarios {
+  mode = each(0o755, 0o700, 0o2770, 0o1777)
+  umask = each(0, 0o077, 0o777)
+  with_tool(() => {
+    for path in ["store/old/0042.pdf", "store/old/0043.pdf"] { write_file(path, "") }
+    io.make_folders("store/43")
+    file_details.chown("store/43", 9, 9)
+    file_details.chmod("store/43", 0o751)
+    file_details.chown("store", 7, 8)
+    file_details.chmod("store", mode)
+    main_host().edit_disk(disk => { disk.default_umask = umask })
+    expect run_command(`refile store {last:2}/{first:2} old --apply`).exit_code == 0
+    for path in ["store", "store/42", "store/42/00"] { expect access_to(path) == (mode, 7, 8) }
+    for path in ["store/43", "store/43/00"] { expect access_to(path) == (0o751, 9, 9) }
+    expect io.list_names("store") == ["42", "43", "old"]
+  })
+}
+
+test "a user who can't give a new folder away still gives it its parent's mode" with scenarios {
+  group = each(5, 8)
+  with_tool(() => {
+    write_file("store/old/0042.pdf", "")
+    file_details.chown("store", 7, group)
+    file_details.chmod("store", 0o777)
+    main_host().edit_disk(disk => { (disk.user, disk.group) = (4, 5) })
+    expect run_command("refile {two_eras} --apply").exit_code == 0
+    expect access_to("store/42") == (0o777, 4, 5)
+  })
+}
+
+test "a folder that has a draft's name is left alone if it holds anything" with scenarios {
+  with_tool(() => {
+    for path in ["store/old/0042.pdf", "store/.refile-42/notes"] { write_file(path, "") }
+    before = entries()
+    expect run_command("refile {two_eras} --apply").exit_code == 3
+    expect entries() == before
+  })
+}
+
+test "a new folder's name can be as long as any" with scenarios {
+  with_tool(() => {
+    write_file("store/old/{"1".repeat(255)}", "")
+    expect run_command(`refile store {number} old --apply`).exit_code == 0
+  })
+}
+
 // Describes all that's in the store but its folders, by what a move has to keep.
 fn entries() -> Map<Text, Text> {
   store = io.Folder.open_to_read("store")
