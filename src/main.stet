@@ -10,7 +10,7 @@ import ./names { Naming }
 import ./planning { Plan }
 import ./refile_report
 import ./schemes { Scheme }
-import ./store { Gap }
+import ./store { Gap, Store }
 import ./survey { Desk }
 import ./survey_report
 import ./twins
@@ -18,7 +18,7 @@ import ./twins
 // Only `refile --apply` ever changes the store, or any other file.
 claim never uses files except [files.read, apply_plan]
 
-claim before apply_plan(_, _) {
+claim before apply_plan(_, _, _, _) {
   any cli.read<Options>(_, _, _, _, _) returned options {
     options.command is :refile(_, _, refile_options) and refile_options.apply
   }
@@ -175,14 +175,14 @@ fn run_refile(folder: Path, desk: Desk, options: RefileOptions) -> Outcome {
   plan = planning.plan_for(scanned, desk, edit gaps)
   scanned.check_folders(edit gaps)
   if not gaps.is_empty() { return conclude(gaps, true) }
-  if options.apply { return apply_plan(folder, plan) }
+  if options.apply { return apply_plan(folder, scanned, desk, plan) }
 
   io.write_stdout(refile_report.preview(plan))
   if plan.strays.is_empty() { :clean } else { :needs_attention }
 }
 
 // Each line is written before the next move, so this stops as soon as the output is lost.
-fn apply_plan(folder: Path, plan: Plan) -> Outcome {
+fn apply_plan(folder: Path, scanned: Store, desk: Desk, plan: Plan) -> Outcome {
   // No file is written, removed or replaced.
   claim never uses files except [
     files.read,
@@ -194,11 +194,11 @@ fn apply_plan(folder: Path, plan: Plan) -> Outcome {
     io.Folder.sync_all,
   ]
 
-  var mover = Mover(folder), tally = refile_report.Tally {}
+  var mover = Mover(folder, scanned, desk), tally = refile_report.Tally {}
   for stray in plan.strays {
     io.write_stdout(match stray.action {
       :hold(hold) => refile_report.held_line(stray, hold)
-      :move(home) => if mover.move(stray, home) is some(failure) {
+      :move(home, sighting) => if mover.move(stray, home, sighting) is some(failure) {
         tally.failed += 1
         refile_report.failed_line(stray, failure)
       } else {

@@ -3,48 +3,97 @@ import file_details
 import io
 import system
 import unix { ProcessControl }
+import ./lookup { Found }
 import ./names { parent_folder }
 import ./planning { Stray }
+import ./stamps { FileId, Sighting }
+import ./store { Store }
+import ./survey { Desk }
 
 // A draft's name has to fit in Linux's 255 bytes, even if the folder's own name takes them all.
 const max_stem_bytes = 240
 
 // Why a move wasn't made.
-pub type Failure = blocked(home: Text) | crosses_disks | refused(system.FsError)
+pub type Failure =
+  | copy_changed
+  | lookup_changed
+  | blocked(home: Text)
+  | crosses_disks
+  | refused(system.FsError)
 
-// It works below the open store, and follows no link.
-pub type Mover { top: io.Folder, unsynced_folders: Set<Text> = Set() }
+pub type Mover {
+  top: io.Folder,  // follows no link, and can't leave the store
+  store: read Store,
+  desk: read Desk,
+  unsynced_folders: Set<Text> = Set(),
 
-pub fn Mover.new(store: Path) -> Mover {
+  // A move sets a file's change time, which its other hard links show too.
+  moved_at: Map<FileId, system.FileTime> = Map(),
+}
+
+pub fn Mover.new(folder: Path, store: Store, desk: Desk) -> Mover {
   // A chmod can't always make up for the umask: it drops set-group-ID if the group isn't ours.
   _ = ProcessControl.umask(0)
-  Mover { top: io.Folder.open_to_edit(store) }
+  Mover { top: io.Folder.open_to_edit(folder), store, desk }
 }
 
 // Returns none if the chosen copy has moved home.
-pub fn Mover.move(edit self, stray: Stray, home: Str) -> Failure? {
-  {
-    @make_folders(parent_folder(home))
-
-    // One rename leaves no moment without the form. Syncing each would take ten times as long.
-    @top.rename_new(stray.chosen, home, durable: false)
-  } catch e {
-    return match e.reason {
-      :exists | :not_folder | :link => :blocked(home)
-      :cross_device => :crosses_disks
-      else => :refused(e.reason)
+pub fn Mover.move(edit self, stray: Stray, home: Str, planned: Sighting) -> Failure? {
+  var expected = copy planned
+  if @moved_at.get(planned.id) is some(time) { expected.stamp.changed = time }
+  @rename_if_unchanged(stray, home, expected) catch failure {
+    return match failure {
+      Failure(why) => why
+      io.Error { reason: :exists | :not_folder | :link, .. } => :blocked(home)
+      io.Error { reason: :cross_device, .. } => :crosses_disks
+      io.Error(e) => :refused(e.reason)
     }
   }
 
   @unsynced_folders.add(parent_folder(home))
   @unsynced_folders.add(parent_folder(stray.chosen))
+  if planned.has_other_names {
+    // This move is made whatever happens here. Without the time, the others will fail.
+    moved = stamps.sighting_in(@top, home) catch _ { none }
+    if moved is some(now) { @moved_at[now.id] = now.stamp.changed }
+  }
+
   none
 }
 
-fn Mover.make_folders(self, path: Str) {
-  if path.is_empty() or @top.exists(path) { return }
+fn Mover.rename_if_unchanged(self, stray: Stray, home: Str, expected: Sighting) {
+  // No folder is made for a move that's bound to fail, and the last check comes after that wait.
+  if not @has_folder(parent_folder(home)) {
+    @fail_if_changed(stray, expected)
+    @make_folders(parent_folder(home))
+  }
 
-  @make_folders(parent_folder(path))
+  @fail_if_changed(stray, expected)
+
+  // One rename leaves no moment without the form. Syncing each would take ten times as long.
+  @top.rename_new(stray.chosen, home, durable: false)
+}
+
+fn Mover.fail_if_changed(self, stray: Stray, expected: Sighting) {
+  found = @look_up(stray)
+  if stamps.sighting_in(@top, stray.chosen) != expected { fail Failure.copy_changed }
+  if found != stray.found { fail Failure.lookup_changed }
+}
+
+fn Mover.look_up(self, stray: Stray) -> Found? {
+  for at, scheme in @desk.schemes {
+    place = scheme.path_for(stray.number, stray.name) else continue
+    if @store.file_now_at(place) is some(path) { return Found { scheme: at, path } }
+  }
+
+  none
+}
+
+// Anything else in a folder's place counts too, and makes the next call fail.
+fn Mover.has_folder(self, path: Str) -> Bool { path.is_empty() or @top.exists(path) }
+
+fn Mover.make_folders(self, path: Str) {
+  if not @has_folder(parent_folder(path)) { @make_folders(parent_folder(path)) }
   @top.with_parent(path, (parent, name) => make_folder(parent, name))
 }
 
@@ -76,11 +125,9 @@ fn make_folder(parent: io.Folder, name: Str) {
 
 // Sets a folder's owner and group, and returns false if that isn't allowed.
 fn try_chown(folder: io.Folder, user: Int?, group: Int) -> Bool {
-  file_details.set_metadata(folder, user: user, group: group) catch io.Error {
-    reason: :denied | :invalid | :unsupported,
-    ..,
-  } {
-    return false
+  file_details.set_metadata(folder, user: user, group: group) catch e {
+    if e.reason is :denied | :invalid | :unsupported { return false }
+    fail e
   }
 
   true

@@ -2,6 +2,7 @@
 import system
 import ./lookup { Found }
 import ./names { MemberNumber, Naming }
+import ./stamps { Sighting }
 import ./store { Answers, Gap, Kind, Store }
 import ./survey { Desk }
 import ./twins
@@ -10,7 +11,7 @@ import ./twins
 data Form { name: Text, number: MemberNumber, copies: List<Text> }
 
 pub type Hold = has_twin | too_short | copies_differ | linked | blocked(home: Text)
-pub type Action = move(home: Text) | hold(Hold)
+pub type Action = move(home: Text, sighting: Sighting) | hold(Hold)
 
 // A form that isn't at home. It's lost if `found` is none.
 pub data Stray { name: Text, number: MemberNumber, found: Found?, chosen: Text, action: Action }
@@ -23,7 +24,7 @@ data Obstacles { twin_paths: Set<Text>, link_targets: Set<Text>, folders: Set<Te
 
 // The plan is only good if there are no gaps.
 pub fn plan_for(store: Store, desk: Desk, edit gaps: List<Gap>) -> Plan {
-  var strays = List<Stray>(), answers: Answers = Map()
+  var strays = List<Stray>(), answers: Answers = Map(), compared = Map<Text, Sighting>()
   obstacles = Obstacles {
     twin_paths: twins.paths_in(store.files, desk.naming),
     link_targets: link_targets(store, edit answers, edit gaps),
@@ -36,12 +37,16 @@ pub fn plan_for(store: Store, desk: Desk, edit gaps: List<Gap>) -> Plan {
     if found?.scheme == 0 { continue }
 
     chosen = found?.path else form.copies[0]
-    action = action_for(store, desk, obstacles, form, found, chosen) catch e {
+    action = action_for(store, desk, obstacles, form, found, chosen, edit compared) catch e {
       gaps.push(:unreadable(e))
       continue
     }
 
     strays.push(Stray { name: form.name, number: form.number, found, chosen, action })
+  }
+
+  for path, sighting in compared {
+    store.fail_if_changed(path, sighting) catch e { gaps.push(:unreadable(e)) }
   }
 
   strays.sort_by(stray => system.raw_name_bytes(stray.name))
@@ -95,18 +100,27 @@ fn action_for(
   form: Form,
   found: Found?,
   chosen: Str,
+  edit compared: Map<Text, Sighting>,
 ) -> Action {
   if obstacles.twin_paths.has(form.copies[0]) { return :hold(:has_twin) }
   home = desk.schemes[0].path_for(form.number, form.name) else return :hold(:too_short)
-  if found is none and not are_all_equal(store, form.copies) { return :hold(:copies_differ) }
+  if found is none and not are_all_equal(store, form.copies, edit compared) {
+    return :hold(:copies_differ)
+  }
+
   if obstacles.link_targets.has(chosen) { return :hold(:linked) }
   if is_blocked(home, store.files, obstacles.folders) { return :hold(:blocked(home)) }
-  :move(home)
+  :move(home, store.sighting_of(chosen))
 }
 
-fn are_all_equal(store: Store, copies: [Text]) -> Bool {
+// Notes how each copy looked before it was first read, since the answer lasts only while it does.
+fn are_all_equal(store: Store, copies: [Text], edit compared: Map<Text, Sighting>) -> Bool {
+  first = copies[0]
   for other in copies[1..] {
-    if not survey.have_same_bytes(store, other, copies[0]) { return false }
+    sightings = [first, other].map(path => (path, store.sighting_of(path)))
+    are_same = survey.have_same_bytes(store, other, first)
+    for (path, sighting) in sightings { _ = compared.get_or_insert(path, sighting) }
+    if not are_same { return false }
   }
 
   true

@@ -1,9 +1,11 @@
 // These tests run the real `refile` on a simulated machine.
 import file_details
 import io
+import sim
 import system
-import server/scenarios { CommandResult, main_host, run_command, write_file }
-import ./main { with_tool }
+import tasks
+import server/scenarios { CommandResult, main_host, read_file, run_command, write_file }
+import ./main { keeping_time, run_during, with_tool }
 import ./model { Era, Eras, Model, Oddities, Scan }
 
 const three_eras = `store {last:2} {first:2}/{first:3-4} .`
@@ -291,6 +293,170 @@ test "a new folder's name can be as long as any" with scenarios {
   with_tool(() => {
     write_file("store/old/{"1".repeat(255)}", "")
     expect run_command(`refile store {number} old --apply`).exit_code == 0
+  })
+}
+
+test "forms that are hard links of one file all move" with scenarios {
+  with_tool(() => {
+    write_file("store/old/0041.pdf", "blank")
+    for name in ["0042.pdf", "0043.pdf"] {
+      file_details.make_hard_link("store/old/0041.pdf", "store/old/{name}")
+    }
+
+    _ = tasks.sleep(10ms)
+    expect run_command("refile {two_eras} --apply").exit_code == 0
+  })
+}
+
+const copy_changed = "it has changed since the plan"
+const lookup_changed = "its form's lookup has changed since the plan"
+
+// What the desk may do to a form that's about to move, and why the move then fails.
+table Meddling       | copy_path: Str   | why: Str {
+  rewrite            | "older/0042.pdf" | copy_changed
+  rewrite_in_secret  | "older/0042.pdf" | copy_changed
+  replace_folder     | "older/0042.pdf" | copy_changed
+  replace_by_link    | "older/0042.pdf" | copy_changed
+  remove             | "older/0042.pdf" | copy_changed
+  file_at_home       | "older/0042.pdf" | lookup_changed
+  file_in_front      | "older/0042.pdf" | lookup_changed
+  link_in_front      | "older/0042.pdf" | lookup_changed
+  file_for_lost_form | "inbox/0042.pdf" | lookup_changed
+  pipe_at_home       | "older/0042.pdf" | "42/0042.pdf is blocked"
+  file_on_the_way    | "older/0042.pdf" | "42/0042.pdf is blocked"
+  link_on_the_way    | "older/0042.pdf" | "42/0042.pdf is blocked"
+}
+
+fn Meddling.happen(self) {
+  match self {
+    :rewrite => write_file("store/older/0042.pdf", "signed again")
+    :rewrite_in_secret =>
+      keeping_time("store/older/0042.pdf", () => write_file("store/older/0042.pdf", "SIGNED"))
+    :replace_folder => {
+      io.rename("store/older", "store/oldest")
+      io.rename("spare", "store/older")
+    }
+    :replace_by_link => {
+      io.rename("store/older", "store/oldest")
+      file_details.make_symlink("oldest", "store/older")
+    }
+    :remove => io.remove("store/older/0042.pdf")
+    :file_at_home => write_file("store/42/0042.pdf", "newer")
+    :file_in_front | :file_for_lost_form => write_file("store/old/0042.pdf", "newer")
+    :link_in_front => file_details.make_symlink("../older/0042.pdf", "store/old/0042.pdf")
+    :pipe_at_home => {
+      io.make_folders("store/42")
+      file_details.make_pipe("store/42/0042.pdf", 0o600)
+    }
+    :file_on_the_way => write_file("store/42", "")
+    :link_on_the_way => file_details.make_symlink("43", "store/42")
+  }
+}
+
+// Starts a refile, and pauses it for `meanwhile` once it has moved 0041.pdf.
+fn refile_around(
+  meanwhile: concurrent fn() fails io.Error,
+  set_up: fn() fails io.Error,
+) -> CommandResult {
+  var operation = 0
+  loop {
+    operation += 1
+    for folder in ["store", "spare"] { io.Folder.open_to_edit(".").remove_tree(folder) }
+    write_file("store/old/0041.pdf", "")
+    set_up()
+    _ = tasks.sleep(10ms)
+    (result, some(has_meddled)) = sim.pause_at_file_operation(
+      operation,
+      1m,
+      () => run_command("refile {two_eras} older . --apply"),
+      _ => {
+        if not (io.exists("store/41/0041.pdf") catch e { panic("{e}") }) { return false }
+        expect meanwhile() succeeds
+        true
+      },
+    ) else panic("0041.pdf never moved")
+
+    if has_meddled { return result }
+  }
+}
+
+test "a move fails if its copy, its lookup or its home has changed since the plan" with scenarios {
+  meddling = each(Meddling.all)
+  stdout = """
+    moved\told/0041.pdf\t41/0041.pdf
+    failed\t{meddling.copy_path}\t{meddling.why}
+    moved\told/0043.pdf\t43/0043.pdf
+    3 forms
+      0 at home
+      2 moved (0 recovered)
+      0 held
+      1 failed
+
+    """
+  with_tool(() => {
+    result = refile_around(
+      () => meddling.happen(),
+      () => {
+        for path in ["store/{meddling.copy_path}", "store/old/0043.pdf", "spare/0042.pdf"] {
+          write_file(path, "signed")
+        }
+
+        io.make_folders("store/43")
+      },
+    )
+
+    expect result == CommandResult { exit_code: 3, stdout }
+    if meddling.why == copy_changed { expect not io.exists("store/42") }
+  })
+}
+
+test "a copy that appears further down the lookup doesn't stop a move" with scenarios {
+  with_tool(() => {
+    result = refile_around(
+      () => write_file("store/0042.pdf", "a draft"),
+      () => write_file("store/old/0042.pdf", "signed"),
+    )
+
+    expect result.exit_code == 0 and read_file("store/42/0042.pdf") == "signed"
+  })
+}
+
+test "a write is noticed though the refile has moved another of the file's names" with scenarios {
+  with_tool(() => {
+    result = refile_around(
+      () => io.open_to_write("store/old/0042.pdf").add("signed"),
+      () => file_details.make_hard_link("store/old/0041.pdf", "store/old/0042.pdf"),
+    )
+
+    expect result.stdout.contains("failed\told/0042.pdf\t{copy_changed}\n")
+  })
+}
+
+test "there's no plan if a lost form's copy is written while it's being made" with scenarios {
+  written = each("store/x/0042.pdf", "store/y/0042.pdf")
+  with_tool(() => {
+    results = run_during(
+      "refile {two_eras}",
+      () => {
+        for path in ["x/0042.pdf", "y/0042.pdf", "x/0043.pdf", "y/0043.pdf"] {
+          write_file("store/{path}", "signed")
+        }
+      },
+      () => for path in [written, "store/y/0043.pdf"] { write_file(path, "a draft") },
+    )
+
+    // Both are written at once, so the plan can't have seen just one of the writes.
+    for result in results {
+      if result.exit_code == 3 {
+        expect result.stdout.starts_with("INCOMPLETE: ") and result.stdout.lines().size == 1
+      } else {
+        expect result.stdout.count("its copies differ") is 0 | 2
+      }
+    }
+
+    expect results.any(
+      result => result.stderr.starts_with("buckets: couldn't read \"/here/{written}\"")
+    )
   })
 }
 

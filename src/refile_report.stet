@@ -10,13 +10,13 @@ pub fn preview(plan: Plan) -> Text {
   var text = ""
   for stray in plan.strays {
     text.add(match stray.action {
-      :move(home) => line("move", stray, escape(home))
+      :move(home, _) => line("move", stray, escape(home))
       :hold(hold) => held_line(stray, hold)
     })
   }
 
-  moves = plan.strays.count(stray => stray.action is :move(_))
-  recoveries = plan.strays.count(stray => stray.action is :move(_) and stray.found is none)
+  moves = plan.strays.count(stray => stray.action is :move(_, _))
+  recoveries = plan.strays.count(stray => stray.action is :move(_, _) and stray.found is none)
   text + totals(plan, "{moves.with_commas()} to move ({recoveries.with_commas()} to recover)")
 }
 
@@ -34,6 +34,8 @@ pub fn held_line(stray: Stray, hold: Hold) -> Text {
 
 pub fn failed_line(stray: Stray, failure: Failure) -> Text {
   line("failed", stray, match failure {
+    :copy_changed => "it has changed since the plan"
+    :lookup_changed => "its form's lookup has changed since the plan"
     :blocked(home) => "{escape(home)} is blocked"
     :crosses_disks => "its home is on another disk"
     :refused(reason) => "{reason}"

@@ -5,10 +5,24 @@ import io
 import system { FileTime }
 import unix
 
-pub type Stamp { size: Int, modified: FileTime, changed: FileTime }
+pub data Stamp { size: Int, modified: FileTime, changed: FileTime }
 
 fn Stamp.new(now: unix.Metadata) -> Stamp {
   Stamp { size: now.size, modified: now.modified, changed: now.changed }
+}
+
+// A device and an inode, which a file's hard links share.
+pub type FileId = (Int, Int)
+
+// Which file was at a path, and in what state.
+pub data Sighting { id: FileId, stamp: Stamp, has_other_names: Bool }
+
+// Returns none unless there's a regular file at this path, with no link on the way.
+pub fn sighting_in(folder: io.Folder, path: Str) -> Sighting? {
+  there = file_details.metadata_in(folder, path) catch io.Error { reason: :link, .. } { none }
+  now = try there
+  if now.kind != :file { return none }
+  Sighting { id: (now.device, now.inode), stamp: Stamp(now), has_other_names: now.links > 1 }
 }
 
 pub fn stamp_of(file: io.File) -> Stamp { Stamp(file_details.metadata_of(file)) }

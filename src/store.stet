@@ -6,7 +6,7 @@ import io
 import system
 import ./lookup { Probe }
 import ./names
-import ./stamps { Stamp }
+import ./stamps { Sighting, Stamp }
 
 const max_path_bytes = 4095  // This is Linux's PATH_MAX, less the zero that ends a path.
 
@@ -161,6 +161,16 @@ fn Store.stamp_at(self, path: Str) -> Stamp? {
 
 pub fn Store.folder_paths(self) -> Set<Text> { Set.of(@folders.map(folder => folder.path)) }
 
+// Looks at a regular file that the walk listed, and fails if it has gone.
+pub fn Store.sighting_of(self, path: Str) -> Sighting {
+  sighting = stamps.sighting_in(@top, path) catch e { fail io.error(@system_path(path), e.reason) }
+  sighting else fail io.error(@system_path(path), :changed)
+}
+
+pub fn Store.fail_if_changed(self, path: Str, earlier: Sighting) {
+  if @sighting_of(path) != earlier { fail io.error(@system_path(path), :changed) }
+}
+
 // What the system said was at each path that the walk couldn't follow.
 pub type Answers = Map<Text, Probe>
 
@@ -197,13 +207,18 @@ pub fn Store.probe(self, path: Str, edit answers: Answers, edit gaps: List<Gap>)
 }
 
 fn Store.ask_system(self, path: Str, edit gaps: List<Gap>) -> Probe {
-  followed = @follow(path) catch e {
+  found = @file_now_at(path) catch e {
     gaps.push(:unreadable(e))
     return :unknown
   }
 
-  some((:file, target)) = followed else return :no_file
-  :file(target.trim_prefix(@root))
+  :file(found else return :no_file)
+}
+
+// Like a probe, but for the disk as it is now. Returns the path of the file that's found.
+pub fn Store.file_now_at(self, path: Str) -> Text? {
+  some((:file, target)) = @follow(path) else return none
+  target.trim_prefix(@root)
 }
 
 fn Store.was_walked_to(self, path: Str) -> Bool {
