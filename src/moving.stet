@@ -119,7 +119,7 @@ fn make_folder(parent: io.Folder, name: Str) {
     _ = parent.remove_folder_if_empty(draft_name) catch _ { false }  // `e` says more.
 
     // Another program may have made the folder meanwhile.
-    if e.reason is not :exists | :missing or not parent.exists(name) { fail e }
+    if e.reason is not :exists | :missing | :not_empty or not parent.exists(name) { fail e }
   }
 }
 

@@ -544,3 +544,180 @@ test "a store is refiled rightly, wherever a link in it leads" with scenarios {
 
   check_refile(Model(scans, [oddity]), [:last_two, :first_four])
 }
+
+const apply_nested = `refile store {last:2}/{first:2} old . --apply`
+
+// It has a found form that hides a draft, a lost one, and one that a link holds.
+fn write_desks_store() {
+  io.Folder.open_to_edit(".").remove_tree("store")
+  write_file("store/old/0041.pdf", "signed")
+  write_file("store/0041.pdf", "a draft")
+  write_file("store/x/1141.pdf", "lost")
+  write_file("store/old/0043.pdf", "linked")
+  file_details.make_symlink("old/0043.pdf", "store/0044.pdf")
+  file_details.chown("store", 7, 8)
+  file_details.chmod("store", 0o2770)
+  io.sync_tree(".")
+}
+
+// Returns what the desk gets for this name.
+fn served(name: Str) -> Text? {
+  store = io.Folder.open_to_read("store")
+  for folder in ["{name[2..4]}/{name[..2]}/", "old/", ""] {
+    if store.exists("{folder}{name}") {
+      return io.read_text(system.any_path("store/{folder}{name}"))
+    }
+  }
+
+  none
+}
+
+fn check_nothing_is_lost() {
+  expect served("0041.pdf") == "signed"
+  expect served("0043.pdf") == "linked" and served("0044.pdf") == "linked"
+  expect read_file("store/0041.pdf") == "a draft"
+  expect (served("1141.pdf") else io.read_text("store/x/1141.pdf")) == "lost"
+  for path in ["store/41", "store/41/00", "store/41/11"] {
+    if io.exists(system.any_path(path)) { expect access_to(path) == (0o2770, 7, 8) }
+  }
+}
+
+fn check_job_is_done() {
+  check_nothing_is_lost()
+  expect io.read_text("store/41/00/0041.pdf") == "signed"
+  expect io.read_text("store/41/11/1141.pdf") == "lost"
+  expect io.list_names("store") == ["0041.pdf", "0044.pdf", "41", "old", "x"]
+  expect io.list_names("store/41") == ["00", "11"]
+}
+
+// Runs a refile for each of its file operations, with `interrupt` just before that one.
+fn interrupt_each_operation(
+  interrupt: concurrent fn(Int),
+  check: fn(CommandResult) fails io.Error,
+) {
+  var operation = 0
+  loop {
+    operation += 1
+    write_desks_store()
+    (result, some(_)) = sim.pause_at_file_operation(
+      operation,
+      1m,
+      () => run_command(apply_nested),
+      interrupt,
+    ) else return
+
+    check(result)
+  }
+}
+
+test "wherever a refile is killed, nothing is lost, and a rerun finishes it" with scenarios {
+  is_like_nfs = each(false, true)
+  with_tool(() => {
+    main_host().edit_disk(disk => { disk.supports_new_renames = not is_like_nfs })
+    interrupt_each_operation(
+      caller => sim.kill(caller),
+      _ => {
+        check_nothing_is_lost()
+        expect run_command(apply_nested).exit_code == 1
+        check_job_is_done()
+      },
+    )
+  })
+}
+
+test "wherever the power fails, nothing is lost, and a rerun finishes the refile" with scenarios {
+  seed = each(0..4)
+  with_tool(() => {
+    interrupt_each_operation(
+      caller => sim.kill(caller),
+      _ => {
+        main_host().edit_disk(disk => disk.restart(seed))
+        check_nothing_is_lost()
+        expect run_command(apply_nested).exit_code == 1
+        main_host().edit_disk(disk => disk.restart(seed))
+        check_job_is_done()
+      },
+    )
+  })
+}
+
+test "wherever the disk fails, nothing is lost, and the refile says so or finishes" with scenarios {
+  with_tool(() => {
+    interrupt_each_operation(
+      _ => main_host().edit_disk(disk => { disk.failing_calls = [0] }),
+      result => {
+        main_host().edit_disk(disk => { disk.failing_calls = [] })
+        check_nothing_is_lost()
+        if result.exit_code != 1 {
+          expect result.exit_code is 2 | 3
+          expect result.stdout.ends_with(" failed\n") or not result.stderr.is_empty()
+          expect run_command(apply_nested).exit_code == 1
+        }
+
+        check_job_is_done()
+      },
+    )
+  })
+}
+
+test "two refiles at once finish the job between them" with scenarios {
+  with_tool(() => {
+    interrupt_each_operation(
+      _ => { expect run_command(apply_nested).exit_code == 1 },
+      result => {
+        expect result.exit_code is 1 | 3
+        check_job_is_done()
+      },
+    )
+  })
+}
+
+test "a move goes on if another program makes its folder first" with scenarios {
+  with_tool(() => {
+    results = run_during(
+      "refile {two_eras} --apply",
+      () => {
+        io.Folder.open_to_edit(".").remove_tree("store")
+        write_file("store/old/0042.pdf", "signed")
+      },
+      () => io.make_folders("store/42"),
+    )
+
+    for result in results {
+      expect result.exit_code == 0 or result.stdout.starts_with("INCOMPLETE")
+    }
+  })
+}
+
+test "a file that arrives at a form's home is never overwritten" with scenarios {
+  with_tool(() => {
+    interrupt_each_operation(
+      _ => {
+        if read_file("store/41/00/0041.pdf") is none {
+          write_file("store/41/00/0041.pdf", "newer")
+        } else {
+          write_file("too_late", "")
+        }
+      },
+      _ => if io.exists("too_late") {
+        io.remove("too_late")
+      } else {
+        expect read_file("store/41/00/0041.pdf") == "newer"
+        expect read_file("store/old/0041.pdf") == "signed"
+      },
+    )
+  })
+}
+
+test "a refile stops as soon as its output is lost" with scenarios {
+  with_tool(() => {
+    for name in ["0041.pdf", "0042.pdf"] { write_file("store/old/{name}", "") }
+    for option in ["", "--apply"] {
+      refile = scenarios.start_command("refile {two_eras} {option}")
+      refile.close_output()
+      expect refile.wait_for_exit(1m) == 2
+    }
+
+    expect entries().keys() == ["41/0041.pdf", "old/0042.pdf"]
+  })
+}
