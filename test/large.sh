@@ -40,3 +40,24 @@ scheme {first:4}/{last:1}
   most forms: 0000/0 (1,000), 0000/1 (1,000), 0000/2 (1,000)
   most subfolders: 0000 (10), 0001 (10), 0002 (10)
 END
+
+# A refile stops when its reader does. Its lines are more than a pipe holds.
+{ "$PROGRAM" refile store '{last:2}' '{last:1}' old --apply || echo $? > code; } | head -n 1 > out
+[ "$(cat code)" = 2 ]
+
+# The next is killed while it waits for its reader, and a third finishes the job.
+mkfifo pipe
+"$PROGRAM" refile store '{last:2}' '{last:1}' old --apply > pipe &
+refile=$!
+{ head -n 1000 > out; kill -9 "$refile"; wait "$refile" 2> /dev/null || true; } < pipe
+"$PROGRAM" refile store '{last:2}' '{last:1}' old --apply > out
+grep -q '^moved' out
+
+"$PROGRAM" survey store '{last:2}' '{last:1}' old | tail -n 5 > summary
+diff - summary <<'END'
+50,000 files
+  30,000 reachable (30,000 by scheme 1, 0 by scheme 2, 0 by scheme 3)
+  20,000 hidden (19,999 harmless, 1 different, 0 unchecked)
+  0 misplaced (0 lost)
+  0 unrecognized
+END

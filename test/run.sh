@@ -95,10 +95,33 @@ expect_text busy.err 'busy/99 changed during the run'
 expect_text busy.out 'INCOMPLETE: 3 places'
 rm -r busy
 
+# A refile keeps each file as it is, even one with two names or a path too long for the system.
+mkdir -p desk/old "desk/$long_path" "lost/$long_path"
+echo signed > desk/old/M0041.pdf
+ln desk/old/M0041.pdf desk/old/M0042.pdf
+echo lost > "lost/$long_path/$(printf 'M0043\351.pdf')"
+mv lost "desk/$long_path"
+chown -R 7:8 desk 2> /dev/null || true  # Only root may.
+chmod 2770 desk
+chmod 640 desk/old/M0041.pdf
+touch -d 2001-02-03 desk/old/M0041.pdf
+ln -s desk alias
+describe() { stat -c '%i %u:%g %a %y' "$1"; }
+before=$(describe desk/old/M0041.pdf)
+expect_exit 1 "$PROGRAM" refile desk 'new/{last:2}' old --prefix M
+expect_text out '3 to move (1 to recover)'
+[ ! -e desk/new ]
+(umask 077 && expect_exit 0 "$PROGRAM" --prefix M refile --apply alias 'new/{last:2}' old)
+expect_text out 'new/43/M0043\xe9.pdf'
+[ "$(describe desk/new/42/M0042.pdf)" = "$before" ]
+[ "$(stat -c '%u:%g %a' desk desk/new desk/new/* | uniq | wc -l)" = 1 ]
+expect_exit 0 "$PROGRAM" survey desk 'new/{last:2}' --prefix M
+rm -r desk
+
 expect_exit 2 "$PROGRAM" survey missing old
 expect_text err 'no such file or folder'
 
-for command in survey trial; do
+for command in survey trial refile; do
   expect_exit 2 sh -c '"$PROGRAM" "$1" store/old . > /dev/full' sh "$command"
   expect_text err 'the disk is full'
 done
