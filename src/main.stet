@@ -7,7 +7,7 @@ import ./crowding
 import ./crowding_report
 import ./moving { Mover }
 import ./names { Naming }
-import ./planning { Plan }
+import ./planning { Plan, Stray }
 import ./refile_report
 import ./schemes { Scheme }
 import ./store { Gap, Store }
@@ -169,7 +169,30 @@ fn run_trial(folder: Path, naming: Naming, proposals: [Scheme], options: TrialOp
   conclude(gaps, leaves_forms_out)
 }
 
+spec fn have_all_moved(strays: [Stray]) -> Bool {
+  every stray in strays {
+    stray.action is :move(home, _) and io.Folder.rename_new(_, stray.chosen, home) returned _
+  }
+}
+
 fn run_refile(folder: Path, desk: Desk, options: RefileOptions) -> Outcome {
+  // Nothing moves unless the walk and the plan saw everything, and the folders stood still for
+  // both.
+  claim before apply_plan(_, _, _, _) {
+    store.walk_saw_everything()
+      and store_stood_still()
+      and every planning.plan_for(_, _, its_gaps) returned _ { its_gaps.is_empty() }
+  }
+
+  claim before planning.plan_for(_, _, _) { store.Store.check_folders never called }
+
+  // It's clean only if each form that the plan found away from home has been moved.
+  claim if succeeds and result == :clean {
+    any planning.plan_for(_, _, its_gaps) returned plan {
+      its_gaps.is_empty() and have_all_moved(plan.strays)
+    }
+  }
+
   var gaps = List<Gap>()
   scanned = store.scan(folder, edit gaps)
   plan = planning.plan_for(scanned, desk, edit gaps)
@@ -194,8 +217,17 @@ fn apply_plan(folder: Path, scanned: Store, desk: Desk, plan: Plan) -> Outcome {
     io.Folder.sync_all,
   ]
 
+  // Only the plan's moves are tried.
+  claim before Mover.move(_, moved, to, _) {
+    plan.strays.has(moved) and moved.action is :move(home, _) and home == to
+  }
+
+  claim if succeeds and result == :clean { have_all_moved(plan.strays) }
+
   var mover = Mover(folder, scanned, desk), tally = refile_report.Tally {}
-  for stray in plan.strays {
+  for at, stray in plan.strays {
+    invariant tally.moved <= at and if tally.moved == at { have_all_moved(plan.strays[..at]) }
+
     io.write_stdout(match stray.action {
       :hold(hold) => refile_report.held_line(stray, hold)
       :move(home, sighting) => if mover.move(stray, home, sighting) is some(failure) {
@@ -251,6 +283,13 @@ fn run(options: Options) -> Outcome {
     options.command is :trial(_, sources, _)
       and proposals.map(scheme => scheme.source) == sources
       and its_naming == Naming { prefix: options.prefix, digit_counts: options.digits }
+  }
+
+  // And so does a refile.
+  claim before run_refile(_, desk, _) {
+    options.command is :refile(_, sources, _)
+      and desk.schemes.map(scheme => scheme.source) == sources
+      and desk.naming == Naming { prefix: options.prefix, digit_counts: options.digits }
   }
 
   naming = Naming { prefix: options.prefix, digit_counts: options.digits }

@@ -39,6 +39,8 @@ pub fn Mover.new(folder: Path, store: Store, desk: Desk) -> Mover {
 
 // Returns none if the chosen copy has moved home.
 pub fn Mover.move(edit self, stray: Stray, home: Str, planned: Sighting) -> Failure? {
+  claim if result is none { io.Folder.rename_new(_, stray.chosen, home) returned _ }
+
   var expected = copy planned
   if @moved_at.get(planned.id) is some(time) { expected.stamp.changed = time }
   @rename_if_unchanged(stray, home, expected) catch failure {
@@ -62,6 +64,13 @@ pub fn Mover.move(edit self, stray: Stray, home: Str, planned: Sighting) -> Fail
 }
 
 fn Mover.rename_if_unchanged(self, stray: Stray, home: Str, expected: Sighting) {
+  claim if succeeds {
+    last stamps.sighting_in(_, stray.chosen) returned some(now)
+      and now == expected
+      and last Mover.look_up returned found
+      and found == stray.found
+  }
+
   // No folder is made for a move that's bound to fail, and the last check comes after that wait.
   if not @has_folder(parent_folder(home)) {
     @fail_if_changed(stray, expected)

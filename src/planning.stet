@@ -3,7 +3,7 @@ import system
 import ./lookup { Found }
 import ./names { MemberNumber, Naming }
 import ./stamps { Sighting }
-import ./store { Answers, Gap, Kind, Store }
+import ./store { Answers, Gap, Kind, Store, keeps_answers }
 import ./survey { Desk }
 import ./twins
 
@@ -22,8 +22,96 @@ pub data Plan { form_count: Size, strays: List<Stray> }
 // What else in the store can stand in a move's way.
 data Obstacles { twin_paths: Set<Text>, link_targets: Set<Text>, folders: Set<Text> }
 
+// Whether the walk saw nothing but real folders at this path, and on the way to it.
+spec fn has_no_file_along(path: Str, files: Map<Text, Kind>) -> Bool {
+  every end in 0..=path.size {
+    if end == path.size or path[end] == '/' { not files.has(path[..end]) }
+  }
+}
+
+// Whether every link was followed, and `targets` has each file that one led to.
+spec fn has_all_targets(targets: Set<Text>, store: Store, answers: Answers) -> Bool {
+  every link, kind in store.files {
+    if kind == :link {
+      store.seen_at(link, answers) is some(seen) and if seen is :file(path) { targets.has(path) }
+    }
+  }
+}
+
+// Whether the lookup stops at `found`, by what was seen at each scheme's place up to there.
+spec fn is_first_found(
+  found: Found?,
+  name: Str,
+  number: MemberNumber,
+  store: Store,
+  desk: Desk,
+  answers: Answers,
+) -> Bool {
+  end = found?.scheme else desk.schemes.size
+  end <= desk.schemes.size
+    and (every at in 0..end {
+      if desk.schemes[at].path_for(number, name) is some(place) {
+        store.seen_at(place, answers) is some(:no_file | :unknown)
+      }
+    })
+    and if found is some(first) {
+      end < desk.schemes.size
+        and desk.schemes[end].path_for(number, name) is some(place)
+        and store.seen_at(place, answers) == :file(first.path)
+    }
+}
+
+spec fn were_found_equal(copies: [Text]) -> Bool {
+  every at in 1..copies.size {
+    survey.have_same_bytes(_, copies[at], copies[0]) returned true
+  }
+}
+
+// Whether the copy that's chosen is the one that the desk gets, if it gets any, and whether a move
+// would take it to its place under the first scheme, with nothing in the way and no link to break.
+spec fn Stray.is_sound(self, store: Store, desk: Desk, answers: Answers) -> Bool {
+  desk.naming.number_in(@name) == @number
+    and is_first_found(@found, @name, @number, store, desk, answers)
+    and (if @found is some(first) { @chosen == first.path })
+    and if @action is :move(home, _) {
+      desk.schemes.size > 0
+        and desk.schemes[0].path_for(@number, @name) == home
+        and has_no_file_along(home, store.files)
+        and every link, kind in store.files {
+          if kind == :link {
+            store.seen_at(link, answers) is some(seen) and seen != :file(@chosen)
+          }
+        }
+    }
+}
+
+spec fn is_at_home(name: Str, store: Store, desk: Desk, answers: Answers) -> Bool {
+  desk.naming.number_in(name) is some(number)
+    and desk.schemes.size > 0
+    and desk.schemes[0].path_for(number, name) is some(home)
+    and store.seen_at(home, answers) is some(:file(_))
+}
+
+spec fn overlooks_no_form(strays: [Stray], store: Store, desk: Desk, answers: Answers) -> Bool {
+  every path, kind in store.files {
+    name = names.file_name(path)
+    if kind == :regular and desk.naming.number_in(name) is not none {
+      is_at_home(name, store, desk, answers) or any stray in strays { stray.name == name }
+    }
+  }
+}
+
 // The plan is only good if there are no gaps.
 pub fn plan_for(store: Store, desk: Desk, edit gaps: List<Gap>) -> Plan {
+  claim if gaps.is_empty() { (old gaps).is_empty() }
+  claim any answers: Answers {
+    every stray in result.strays { stray.is_sound(store, desk, answers) }
+  }
+
+  claim if gaps.is_empty() {
+    any answers: Answers { overlooks_no_form(result.strays, store, desk, answers) }
+  }
+
   var strays = List<Stray>(), answers: Answers = Map(), compared = Map<Text, Sighting>()
   obstacles = Obstacles {
     twin_paths: twins.paths_in(store.files, desk.naming),
@@ -33,7 +121,19 @@ pub fn plan_for(store: Store, desk: Desk, edit gaps: List<Gap>) -> Plan {
 
   forms = forms_in(store.files, desk.naming)
   for _, form in forms {
+    invariant has_all_targets(obstacles.link_targets, store, answers)
+    invariant every stray in strays { stray.is_sound(store, desk, answers) }
+    invariant if gaps.is_empty() {
+      (old gaps).is_empty() and every name, _ in forms {
+        _rest.has(name)
+          or is_at_home(name, store, desk, answers)
+          or any stray in strays { stray.name == name }
+      }
+    }
+
     found = look_up(store, desk, form, edit answers, edit gaps)
+    prove has_all_targets(obstacles.link_targets, store, answers)
+    prove every stray in strays { stray.is_sound(store, desk, answers) }
     if found?.scheme == 0 { continue }
 
     chosen = found?.path else form.copies[0]
@@ -42,18 +142,32 @@ pub fn plan_for(store: Store, desk: Desk, edit gaps: List<Gap>) -> Plan {
       continue
     }
 
-    strays.push(Stray { name: form.name, number: form.number, found, chosen, action })
+    planned = Stray { name: form.name, number: form.number, found, chosen, action }
+    prove planned.is_sound(store, desk, answers)
+    strays.push(planned)
   }
 
+  prove if gaps.is_empty() { overlooks_no_form(strays, store, desk, answers) }
   for path, sighting in compared {
+    invariant if gaps.is_empty() { overlooks_no_form(strays, store, desk, answers) }
+
     store.fail_if_changed(path, sighting) catch e { gaps.push(:unreadable(e)) }
   }
 
   strays.sort_by(stray => system.raw_name_bytes(stray.name))
+  prove if gaps.is_empty() { overlooks_no_form(strays, store, desk, answers) }
   Plan { form_count: forms.size, strays }
 }
 
 fn forms_in(files: Map<Text, Kind>, naming: Naming) -> Map<Text, Form> {
+  claim every name, form in result { form.name == name and naming.number_in(name) == form.number }
+  claim every path, kind in files {
+    name = names.file_name(path)
+    if kind == :regular and naming.number_in(name) is not none {
+      result.get(name) is some(form) and form.copies.has(path)
+    }
+  }
+
   var forms = Map<Text, Form>()
   for path, kind in files {
     name = names.file_name(path)
@@ -65,6 +179,8 @@ fn forms_in(files: Map<Text, Kind>, naming: Naming) -> Map<Text, Form> {
 }
 
 fn link_targets(store: Store, edit answers: Answers, edit gaps: List<Gap>) -> Set<Text> {
+  claim has_all_targets(result, store, answers)
+
   var targets = Set<Text>()
   for path, kind in store.files {
     if kind == :link and store.probe(path, edit answers, edit gaps) is :file(target) {
@@ -83,6 +199,10 @@ fn look_up(
   edit answers: Answers,
   edit gaps: List<Gap>,
 ) -> Found? {
+  claim is_first_found(result, form.name, form.number, store, desk, answers)
+  claim keeps_answers(old answers, answers)
+  claim if gaps.is_empty() { (old gaps).is_empty() }
+
   for at, scheme in desk.schemes {
     place = scheme.path_for(form.number, form.name) else continue
     if store.probe(place, edit answers, edit gaps) is :file(path) {
@@ -102,6 +222,15 @@ fn action_for(
   chosen: Str,
   edit compared: Map<Text, Sighting>,
 ) -> Action {
+  claim if succeeds and result is :move(home, _) {
+    desk.schemes[0].path_for(form.number, form.name) == home
+      and not obstacles.twin_paths.has(form.copies[0])
+      and not obstacles.link_targets.has(chosen)
+      and not obstacles.folders.has(home)
+      and has_no_file_along(home, store.files)
+      and if found is none { were_found_equal(form.copies) }
+  }
+
   if obstacles.twin_paths.has(form.copies[0]) { return :hold(:has_twin) }
   home = desk.schemes[0].path_for(form.number, form.name) else return :hold(:too_short)
   if found is none and not are_all_equal(store, form.copies, edit compared) {
@@ -115,8 +244,13 @@ fn action_for(
 
 // Notes how each copy looked before it was first read, since the answer lasts only while it does.
 fn are_all_equal(store: Store, copies: [Text], edit compared: Map<Text, Sighting>) -> Bool {
+  claim if succeeds and result { were_found_equal(copies) }
+
   first = copies[0]
-  for other in copies[1..] {
+  for at in 1..copies.size {
+    invariant every done in 1..at { survey.have_same_bytes(_, copies[done], first) returned true }
+
+    other = copies[at]
     sightings = [first, other].map(path => (path, store.sighting_of(path)))
     are_same = survey.have_same_bytes(store, other, first)
     for (path, sighting) in sightings { _ = compared.get_or_insert(path, sighting) }
@@ -128,6 +262,8 @@ fn are_all_equal(store: Store, copies: [Text], edit compared: Map<Text, Sighting
 
 // `files` has everything but the real folders.
 fn is_blocked(home: Str, files: Map<Text, Kind>, folders: Set<Text>) -> Bool {
+  claim result == (folders.has(home) or not has_no_file_along(home, files))
+
   for at, byte in home.bytes {
     if byte == '/' and files.has(home[..at]) { return true }
   }
