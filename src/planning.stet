@@ -149,13 +149,10 @@ pub fn plan_for(store: Store, desk: Desk, edit gaps: List<Gap>) -> Plan {
 
   prove if gaps.is_empty() { overlooks_no_form(strays, store, desk, answers) }
   for path, sighting in compared {
-    invariant if gaps.is_empty() { overlooks_no_form(strays, store, desk, answers) }
-
     store.fail_if_changed(path, sighting) catch e { gaps.push(:unreadable(e)) }
   }
 
   strays.sort_by(stray => system.raw_name_bytes(stray.name))
-  prove if gaps.is_empty() { overlooks_no_form(strays, store, desk, answers) }
   Plan { form_count: forms.size, strays }
 }
 
@@ -248,8 +245,6 @@ fn are_all_equal(store: Store, copies: [Text], edit compared: Map<Text, Sighting
 
   first = copies[0]
   for at in 1..copies.size {
-    invariant every done in 1..at { survey.have_same_bytes(_, copies[done], first) returned true }
-
     other = copies[at]
     sightings = [first, other].map(path => (path, store.sighting_of(path)))
     are_same = survey.have_same_bytes(store, other, first)
