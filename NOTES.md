@@ -33,9 +33,11 @@
 - Files are listed folder by folder, in byte order of their names. In a listed path, each byte of a backslash, a control character or invalid UTF-8 is printed as `\xhh`.
 - A trial includes misplaced forms, and passes over unrecognized files without changing its exit code. Its statistics cover only the folders that would hold a form.
 - A form is at home if the first scheme finds it through a link, or finds it though another form's name differs only in case.
-- A refile's plan reads only what it needs. The lookup stops at its first file. A lost form's copies are compared only if no earlier reason holds it, each with the first, until one differs. One of those that's written before the plan ends makes the run incomplete.
+- A refile's plan reads only what it needs. The lookup stops at its first file. A lost form's copies are compared only if no earlier reason holds it, each with the first, until one differs. One that's been compared and is written before the plan ends makes the run incomplete.
 - A copy has changed since the plan if it's another file, or its size, modification time or change time has moved, as after a chmod. A refile's own move of another of its hard links doesn't count.
 - A form's lookup has changed if it stops at another scheme or another file, or finds a form that was lost. A copy that comes or goes further down the order doesn't count.
 - A new folder is made as `.refile-NAME`, and renamed to NAME once it has its mode and owner. A kill can leave that empty folder behind, and a rerun uses it. If it holds anything, the move fails.
 - A folder that was made for a move stays, even if the move then fails.
 - A refile syncs its moves to the disk before its summary. If that fails, standard error says why, and it exits with 3.
+- Before `refile --apply` exits with 0, it looks over the store again. If a form is away from home by then, standard error names it, and it exits with 1. If that look is incomplete, the INCOMPLETE line follows the summary, and it exits with 3.
+- Rules 9 and 10 can't cover all that another program does during a refile. README.md gives those limits, under "Refiling while the desk is at work".

@@ -252,6 +252,28 @@ fn apply_plan(folder: Path, scanned: Store, desk: Desk, plan: Plan) -> Outcome {
   if tally.moved == plan.strays.size { :clean } else { :needs_attention }
 }
 
+// The desk may have filed a form away from home during the moves, and an old scheme may be retired
+// on this run's word.
+fn look_again(folder: Path, desk: Desk) -> Outcome {
+  claim if succeeds and result == :clean {
+    store.walk_saw_everything()
+      and store_stood_still()
+      and any planning.plan_for(_, _, its_gaps) returned plan {
+        its_gaps.is_empty() and plan.strays.is_empty()
+      }
+  }
+
+  var gaps = List<Gap>()
+  scanned = store.scan(folder, edit gaps)
+  strays = planning.plan_for(scanned, desk, edit gaps).strays
+  scanned.check_folders(edit gaps)
+  for stray in strays {
+    io.print_error("buckets: {refile_report.warning_for(stray)}")
+  }
+
+  conclude(gaps, not strays.is_empty())
+}
+
 // Warns of anything that the run couldn't see, which outranks whatever it found.
 fn conclude(gaps: [Gap], needs_attention: Bool) -> Outcome {
   claim if succeeds { (result == :incomplete) == not gaps.is_empty() }
@@ -286,7 +308,7 @@ fn run(options: Options) -> Outcome {
   }
 
   // And so does a refile.
-  claim before run_refile(_, desk, _) {
+  claim before planning.plan_for(_, desk, _) {
     options.command is :refile(_, sources, _)
       and desk.schemes.map(scheme => scheme.source) == sources
       and desk.naming == Naming { prefix: options.prefix, digit_counts: options.digits }
@@ -298,8 +320,15 @@ fn run(options: Options) -> Outcome {
       run_survey(folder.path(), Desk { naming, schemes: parse_schemes(sources) }, survey_options)
     :trial(folder, sources, trial_options) =>
       run_trial(folder.path(), naming, parse_schemes(sources), trial_options)
-    :refile(folder, sources, refile_options) =>
-      run_refile(folder.path(), Desk { naming, schemes: parse_schemes(sources) }, refile_options)
+    :refile(folder, sources, refile_options) => {
+      desk = Desk { naming, schemes: parse_schemes(sources) }
+      outcome = run_refile(folder.path(), desk, refile_options)
+      if refile_options.apply and outcome == :clean {
+        look_again(folder.path(), desk)
+      } else {
+        outcome
+      }
+    }
   }
 }
 

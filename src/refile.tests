@@ -421,6 +421,21 @@ test "a copy that appears further down the lookup doesn't stop a move" with scen
   })
 }
 
+test "a refile isn't clean if a form arrives away from home during the moves" with scenarios {
+  with_tool(() => {
+    expect refile_around(() => write_file("store/old/0042.pdf", ""), () => {}) == CommandResult {
+      exit_code: 1,
+      stdout: "moved\told/0041.pdf\t41/0041.pdf\n1 form\n  0 at home\n  1 moved (0 recovered)\n  0 held\n",
+      stderr: "buckets: old/0042.pdf isn't at home, since the store changed during the run\n",
+    }
+
+    expect refile_around(() => write_file("store/42/0042.pdf", ""), () => {}).exit_code == 0
+    unsure = refile_around(() => file_details.make_symlink("gone", "store/42"), () => {})
+    expect unsure.exit_code == 3
+    expect unsure.stdout.ends_with("  0 held\nINCOMPLETE: 1 place couldn't be examined\n")
+  })
+}
+
 test "a write is noticed though the refile has moved another of the file's names" with scenarios {
   with_tool(() => {
     result = refile_around(

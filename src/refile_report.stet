@@ -42,6 +42,10 @@ pub fn failed_line(stray: Stray, failure: Failure) -> Text {
   })
 }
 
+pub fn warning_for(stray: Stray) -> Text {
+  "{escape(stray.chosen)} isn't at home, since the store changed during the run"
+}
+
 fn line(word: Str, stray: Stray, detail: Str) -> Text {
   "{word}\t{escape(stray.chosen)}\t{detail}\n"
 }
