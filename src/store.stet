@@ -22,12 +22,13 @@ pub type Gap =
 
 // Paths here are relative to the store, apart from those outside it, which are absolute.
 pub type Store {
-  root: Text,                                   // absolute, with no links, and ending in a slash
-  top: io.Folder,                               // reaches paths that are too long for the system
+  root: Text,  // absolute, with no links, and ending in a slash
+  top: io.Folder,  // reaches paths that are too long for the system
   pub readonly files: Map<Text, Kind> = Map(),  // everything but the folders
-  pub readonly aliased: Set<Text> = Set(),      // files that a link with another name leads to
-  not_entered: Set<Text> = Set(),               // links, and folders that couldn't be examined
-  folders: List<ListedFolder>,                  // the top, and each that the walk entered
+  pub readonly aliased: Set<Text> = Set(),  // files that a link with another name leads to
+  not_entered: Set<Text> = Set(),  // links, and folders that couldn't be examined
+  targets: Map<Text, Text> = Map(),  // where each link led, if to a file or folder in the store
+  folders: List<ListedFolder>,  // the top, and each that the walk entered
 }
 
 // The stamp is from just before the folder was listed, and is none if it had gone by then.
@@ -121,6 +122,7 @@ fn Store.record_target_of(edit self, link: Str) -> Gap? {
   (kind, target) = followed else return :leads_nowhere(link)
   if kind is not :file | :folder { return none }
   if not "{target}/".starts_with(@root) { return :leaves_store(link, target) }
+  @targets[link] = "{target}/".trim_prefix(@root).trim_suffix("/")
   if kind == :file and names.file_name(target) != names.file_name(link) {
     @aliased.add(target.trim_prefix(@root))
   }
@@ -207,12 +209,36 @@ pub fn Store.probe(self, path: Str, edit answers: Answers, edit gaps: List<Gap>)
 }
 
 fn Store.ask_system(self, path: Str, edit gaps: List<Gap>) -> Probe {
+  if @probe_by_target(path) is some(probe) { return probe }
+
   found = @file_now_at(path) catch e {
     gaps.push(:unreadable(e))
     return :unknown
   }
 
   :file(found else return :no_file)
+}
+
+// The runtime follows links itself, to enforce the limit on edits, and that's slow. So this starts
+// from where the walk found a link to lead. It returns none for anything but a plain answer.
+fn Store.probe_by_target(self, path: Str) -> Probe? {
+  direct = try @with_link_replaced(path)
+  if not @was_walked_to(direct) { return none }
+  if is_too_long(@system_path(path)) or is_too_long(@system_path(direct)) { return none }
+  if @files.get(direct) == :regular { return :file(direct) }
+
+  followed = @follow(direct) catch _ { return none }
+  if followed is none { :no_file } else { none }
+}
+
+fn Store.with_link_replaced(self, path: Str) -> Text? {
+  for at, byte in path.bytes {
+    if byte == '/' and @targets.get(path[..at]) is some(target) {
+      return "{target}{path[at..]}".trim_prefix("/")
+    }
+  }
+
+  @targets.get(path)
 }
 
 // Like a probe, but for the disk as it is now. Returns the path of the file that's found.

@@ -55,6 +55,14 @@ test "a link out of the store is a gap, though a probe still follows it" {
   expect gaps == [:leaves_store("moved", "/here/store2")]
 }
 
+test "a probe through a link doesn't pass over a folder that can't be searched" {
+  io.make_folders("store/empty")
+  file_details.make_symlink("empty", "store/new")
+  file_details.chmod("store/empty", 0o444)
+  var gaps = List<Gap>(), answers: Answers = Map()
+  expect scan("store", edit gaps).probe("new/01.pdf", edit answers, edit gaps) == :unknown
+}
+
 test "a link that can't be followed is a gap, though no probe goes through it" {
   file_details.make_symlink("../store2/03.pdf", "store/03.pdf")
   file_details.chmod("store2", 0)
