@@ -1,6 +1,6 @@
 # Buckets from Three Eras
 
-`buckets` surveys a store of scanned forms that are filed in folders by member number, and finds those that the desk's lookup can no longer reach. It also tries proposed schemes on the real numbers. It only reads. Before you remove a copy on its word, see [Removing copies](#removing-copies).
+`buckets` surveys a store of scanned forms that are filed in folders by member number, and finds those that the desk's lookup can no longer reach. It also tries proposed schemes on the real numbers, and refiles the forms under the first scheme. Only `refile --apply` changes the store. Before you remove a copy on its word, see [Removing copies](#removing-copies).
 
 `stet build` writes the program to tmp/main. Copy it onto your PATH as `buckets`.
 
@@ -14,7 +14,7 @@ A scheme is a folder's path, with a field in braces wherever digits go.
 | `m{number}` | m0012345 |
 | `.` | the top of the store |
 
-A form's name begins with its member's number, as in 0012345-w4.pdf, and files with the same name are copies of one form. For names like M0012345.pdf, give either command `--prefix M`. With `--digits 7`, which can be repeated, numbers of other lengths aren't recognized. That catches names that have lost their zeros.
+A form's name begins with its member's number, as in 0012345-w4.pdf, and files with the same name are copies of one form. For names like M0012345.pdf, give any command `--prefix M`. With `--digits 7`, which can be repeated, numbers of other lengths aren't recognized. That catches names that have lost their zeros.
 
 ## Surveying a store
 Give the schemes in the order that the desk's software tries them.
@@ -69,17 +69,62 @@ scheme {first:2}/{first:3-4}
 ```
 `--top N` names the N fullest folders, in place of 3.
 
+## Refiling
+A form's *home* is its place under the first scheme. `refile` prints a plan for each form that the lookup doesn't find there, and `--apply` makes the moves.
+```console
+$ buckets refile store {last:2} {first:2}/{first:3-4} .
+move	77/10/0077145-w4.pdf	45/0077145-w4.pdf
+2 forms
+  1 at home
+  1 to move (1 to recover)
+  0 held
+$ buckets refile store {last:2} {first:2}/{first:3-4} . --apply
+moved	77/10/0077145-w4.pdf	45/0077145-w4.pdf
+2 forms
+  1 at home
+  1 moved (1 recovered)
+  0 held
+```
+One copy moves: the one that the lookup finds, or for a lost form the first that a survey lists. Other copies stay, as do emptied folders. A moved file keeps its name, bytes, owner, mode and modification time. A new folder gets its parent's mode, and its owner and group where that's allowed, so refile as root or as the desk's user.
+
+A form is `held` instead, for the first of these reasons that applies.
+
+| Reason | Meaning |
+|-|-|
+| another form's name differs only in case | Settle which name is right first. |
+| the number is too short | The first scheme has no folder for it. |
+| its copies differ | It's lost, and its copies' bytes aren't all equal. |
+| a link leads here | A symbolic link in the store resolves to the chosen copy. |
+| HOME is blocked | Something is there, or something on the way isn't a real folder. A link isn't one. |
+
+Nothing moves if a trial would be incomplete, or the plan needs something that can't be read or that changes meanwhile. A move is listed as `failed` if its copy or its form's lookup has changed since the plan, its home has become blocked, it would cross disks, or the system refuses. The others go on. If a refile is stopped, run it again to finish the job.
+
+### Retiring an old scheme
+1. Run `refile` with all of the desk's schemes, in its order, and read the plan. If you leave one out, its forms count as lost, and the copy that moves home may not be the one that the desk gets today.
+2. Run it with `--apply`. Settle the held forms and the failed moves, and repeat until it exits with 0. The first scheme alone then finds every form.
+3. Run `survey` with all of the schemes, and go through what it lists.
+4. Take the old scheme out of the desk's software.
+
+**Don't delete the old scheme's folders on a refile's word.** They may still hold copies that differ from the one at home, unrecognized files, and files that a link at home leads to. A name that exists only as a link isn't a form, so it isn't refiled. See [Removing copies](#removing-copies).
+
+### Refiling while the desk is at work
+A refile takes no lock, so an idle store is safest. Otherwise, mind these limits, and those under [Removing copies](#removing-copies).
+- **A lookup that overlaps a move can miss the form,** or get a copy from a later scheme, if it tries the home just before the move and the old place just after. A program that saves to a path that it found earlier will make a hidden copy there.
+- **Each move is checked just before it's made, but not in the same step.** A change to the copy or the lookup in between is missed. A file that arrives at the home is still never overwritten, except on a disk that has neither hard links nor a rename that refuses to replace. On one that has only the first, such as NFS, a move is a link and then a removal. There a kill can leave both names, and a file that's saved at the old one in between is lost.
+- **A link that's made after the plan can be broken by a move,** unless it changes that form's lookup. So can any link outside the store. A lost form's other copies aren't compared again after the plan.
+- **A folder that changes during the plan stops the refile,** so a busy store may take several tries. Before it exits with 0, it looks over the store again, and exits with 1 if a form is away from home by then, or with 3 if that look is incomplete. It can't speak for forms that are filed later.
+
 ## Exit codes
 | Code | Meaning |
 |-|-|
-| 0 | Nothing needs attention. |
-| 1 | A survey found a misplaced form, a hidden copy that differs or is linked, a regular file that it doesn't recognize, or two forms whose names differ only in case. Or a proposed scheme has no folder for some form. |
+| 0 | Nothing needs attention. For a refile, every form is at home. |
+| 1 | A survey found a misplaced form, a hidden copy that differs or is linked, a regular file that it doesn't recognize, or two forms whose names differ only in case. Or a proposed scheme has no folder for some form. Or a refile leaves a form away from home. |
 | 2 | The command line is wrong, the store can't be opened, or the output was lost. |
-| 3 | The report is incomplete: something couldn't be read, a link leads nowhere or leaves the store, or a folder gained, lost or renamed an entry during the run. Standard error says what. |
-| 141 | A survey's reader stopped early, as `head` does. A trial exits with 2 for that. |
+| 3 | The report is incomplete: something couldn't be read, a link leads nowhere or leaves the store, or a folder gained, lost or renamed an entry during the run. Standard error says what. Or a refile's move failed, or couldn't be synced to the disk. |
+| 141 | A survey's reader stopped early, as `head` does. A trial or a refile exits with 2 for that. |
 
 ## What's proved, and what's tested
-- **No file is changed.** The compiler checks that the program's only file operations are reads.
+- **Only `refile --apply` changes any file.** The compiler checks that all file operations outside one function are reads, and it's proved that this function runs only for that command line. It can only make folders, remove empty ones, set modes, owners and times, rename without replacing, and sync. The runtime also refuses any change outside the store. That it removes and sets only its own new folders is only tested.
 - **Each file that the scan lists gets exactly one class,** and the four totals add up. It's unrecognized just when it isn't a regular file or its name has no member number. That the scan lists every file, with its right kind, is only tested.
 - **Any other file is reachable, hidden or misplaced just as defined above,** by what was seen at each scheme's place, in the order that the schemes were typed. Unless it's marked unsure, its class holds whatever the unreadable places contain. Finding what's at a place behind a link or an unreadable folder, and noticing a folder that can't be searched, are only tested.
 - **No form has two reachable copies,** however the disk changes or fails during the survey.
@@ -89,7 +134,12 @@ scheme {first:2}/{first:3-4}
 - **A survey or trial is incomplete unless each folder that the scan stamped is found with the same stamp again.** The rest is only tested: that a stamp is the folder's size, modification time and change time, that every folder gets one before it's listed, and that they're checked after the last of the reading. A change that moves none of the three is missed.
 - **A complete survey is clean just when every file is reachable, a harmless copy, a link or a special file, and no two forms that the scan lists have names that differ only in case.** The files that are picked out for their case are just the copies of such forms.
 - **A trial counts each form that the scan lists once,** however many copies it has, in its own folder or as having none, for every scheme that was typed. The counts of members and subfolders, the statistics and whether a trial needs attention are only tested.
+- **Nothing moves unless the walk saw everything,** the plan recorded no failure, and each folder that the scan stamped was found with the same stamp after the plan. Only the plan's moves are tried.
+- **A planned move takes the copy that the lookup was seen to find, if there is one, to its place under the first scheme that was typed.** No link that the scan listed was seen to lead to that copy, and the scan listed no file or link at its home or on the way. A lost form moves only if each copy that was gathered for it compared equal to the first. Which copy of a lost form is chosen, finding twins and folders in the way, and that a form is held only for the reason given, are only tested.
+- **A refile is clean only if each form that the scan lists was seen at home, or was renamed to it.** With `--apply`, the second look also has to see everything, and every form at home.
+
+That a refile loses nothing, keeps every link, and leaves the lookup with the same bytes is tested, but isn't proved as a whole. So are the checks before each move, and new folders' modes and owners. Those tests use the model, and a kill, a power cut, a failing disk, a second refile or a file that arrives at the home, before each call in turn. Moves across disks, and refiling as a user other than root, are tried only on a simulated disk.
 
 The proofs stop before anything is printed. The reports' lines, and the number that each outcome exits with, are only tested. The tests include a simple model on generated stores with links, pipes and schemes in any order, the removal of every harmless copy from such a store, folders locked in each way, a disk that fails at each call in turn, a copy or a link that's changed, or a form or a folder that's moved, before each call in turn, and scripts on a real disk.
 
-Measured by hand with a warm cache, a survey of a million files, with 100,000 pairs of 2 KB copies, took about 3 s and 180 MB. With every form behind a link, it took about 10 s and 380 MB. One of 200,000 forms, each in its own folder, took 2.4 s and 60 MB.
+Measured by hand with a warm cache, a survey of a million files, with 100,000 pairs of 2 KB copies, took about 3 s and 180 MB. With a million forms behind linked folders, it took about 3 s and 310 MB, and with 300,000 that each had a link of their own, 6 s and 175 MB. One of 200,000 forms, each in its own folder, took 2.4 s and 60 MB. Refiling a million forms took 4 s to plan, and 22 s and 510 MB with its 515,000 moves. Each new folder is synced, so 100,000 moves that each needed one took 31 s, and would take longer on a slower disk.
