@@ -142,4 +142,4 @@ That a refile loses nothing, keeps every link, and leaves the lookup with the sa
 
 The proofs stop before anything is printed. The reports' lines, and the number that each outcome exits with, are only tested. The tests include a simple model on generated stores with links, pipes and schemes in any order, the removal of every harmless copy from such a store, folders locked in each way, a disk that fails at each call in turn, a copy or a link that's changed, or a form or a folder that's moved, before each call in turn, and scripts on a real disk.
 
-Measured by hand with a warm cache, a survey of a million files, with 100,000 pairs of 2 KB copies, took about 3 s and 180 MB. With a million forms behind linked folders, it took about 3 s and 310 MB, and with 300,000 that each had a link of their own, 6 s and 175 MB. One of 200,000 forms, each in its own folder, took 2.4 s and 60 MB. Refiling a million forms took 4 s to plan, and 22 s and 510 MB with its 515,000 moves. Each new folder is synced, so 100,000 moves that each needed one took 31 s, and would take longer on a slower disk.
+Measured by hand with a warm cache, a survey of a million files, with 100,000 pairs of 2 KB copies, took about 3 s and 180 MB. With a million forms behind linked folders, it took about 3 s and 310 MB, and with 300,000 that each had a link of their own, 7 s and 175 MB. One of 200,000 forms, each in its own folder, took 2.4 s and 60 MB. Refiling a million forms took 4 s to plan, and 22 s and 510 MB with its 515,000 moves. Each new folder is synced, so 100,000 moves that each needed one took 31 s, and would take longer on a slower disk.

@@ -314,6 +314,10 @@ fn run(options: Options) -> Outcome {
       and desk.naming == Naming { prefix: options.prefix, digit_counts: options.digits }
   }
 
+  claim if succeeds and result == :clean and options.command is :refile(_, _, its_options) {
+    run_refile returned :clean and if its_options.apply { look_again returned :clean }
+  }
+
   naming = Naming { prefix: options.prefix, digit_counts: options.digits }
   match options.command {
     :survey(folder, sources, survey_options) =>
