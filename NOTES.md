@@ -1,5 +1,8 @@
 # Notes
 
+## Open questions
+- Should `--prune` remove an emptied folder that a link in the store leads to or through? The ticket says to remove each emptied folder, but that would break rule 9. So it's `kept`, in the plan too, until the link is removed by hand.
+
 ## Rules that must always hold
 1. Every file is classed as exactly one of reachable, hidden, misplaced or unrecognized.
 2. A form is called reachable only if it's the first file that the lookup finds, so no form has two reachable copies.
@@ -11,6 +14,8 @@
 8. A survey is never clean while two forms' names differ only in case.
 9. However a refile ends, even if it's killed, no file has been overwritten or lost, every link leads where it did, and the lookup finds the same bytes for every name that it found before.
 10. After a refile that exits with 0, the first scheme alone finds every form.
+11. The only folders that `--prune` removes are those that this run has emptied, and never the top of the store.
+12. Without `--prune`, a refile leaves every folder that it empties, and says nothing about them.
 
 ## Other rules
 - A scheme can use fixed text and runs of digits from either end of the number, but no arithmetic.
@@ -40,4 +45,9 @@
 - A folder that was made for a move stays, even if the move then fails.
 - A refile syncs its moves to the disk before its summary. If that fails, standard error says why, and it exits with 3.
 - Before `refile --apply` exits with 0, it looks over the store again. If a form is away from home by then, standard error names it, and it exits with 1. If that look is incomplete, the INCOMPLETE line follows the summary, and it exits with 3.
-- Rules 9 and 10 can't cover all that another program does during a refile. README.md gives those limits, under "Refiling while the desk is at work".
+- With `--apply`, the moves that were really made decide which folders are emptied. So a folder goes if the only move into it failed, and stays, with no line, if another program took away something that it held.
+- An emptied folder that another program removes first gets no line and isn't counted, and the folders above it stay. One that's changed or replaced after this run last took something out of it is `kept`, if it's empty.
+- Folders are removed only after the moves have been synced. If that sync fails, they're `kept`. The removals are synced too. If that fails, standard error says why, but the exit code stays the same.
+- With `--prune`, a plan also reads the text of every link, and is incomplete if it can't.
+- An emptied folder is removed even if it's the working folder, or the store's path was typed through it.
+- Rules 9, 10 and 11 can't cover all that another program does during a refile. README.md gives those limits, under "Refiling while the desk is at work".
