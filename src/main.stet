@@ -8,6 +8,7 @@ import ./crowding_report
 import ./moving { Mover }
 import ./names { Naming }
 import ./planning { Plan, Stray }
+import ./pruning
 import ./refile_report
 import ./schemes { Scheme }
 import ./store { Gap, Store }
@@ -55,6 +56,7 @@ data TrialOptions {
 
 data RefileOptions {
   apply: Bool,  // make the moves, and don't just print the plan
+  prune: Bool,  // remove the folders that the moves empty
 }
 
 type Count = Int where it >= 1
@@ -200,7 +202,8 @@ fn run_refile(folder: Path, desk: Desk, options: RefileOptions) -> Outcome {
   if not gaps.is_empty() { return conclude(gaps, true) }
   if options.apply { return apply_plan(folder, scanned, desk, plan) }
 
-  io.write_stdout(refile_report.preview(plan))
+  emptied = if options.prune { pruning.emptied_folders(scanned, plan.strays) } else { none }
+  io.write_stdout(refile_report.preview(plan, emptied))
   if plan.strays.is_empty() { :clean } else { :needs_attention }
 }
 

@@ -6,7 +6,8 @@ import ./planning { Hold, Plan, Stray }
 // The moves that recover a lost form are counted in `moved` too.
 pub data Tally { moved: Int = 0, recovered: Int = 0, failed: Int = 0 }
 
-pub fn preview(plan: Plan) -> Text {
+// `emptied` is none without --prune.
+pub fn preview(plan: Plan, emptied: List<Text>?) -> Text {
   var text = ""
   for stray in plan.strays {
     text.add(match stray.action {
@@ -15,9 +16,17 @@ pub fn preview(plan: Plan) -> Text {
     })
   }
 
+  var pruned = ""
+  if emptied is some(folders) {
+    for folder in folders { text.add("remove\t{escape(folder)}\n") }
+    pruned = folder_total(folders.size, "to remove")
+  }
+
   moves = plan.strays.count(stray => stray.action is :move(_, _))
   recoveries = plan.strays.count(stray => stray.action is :move(_, _) and stray.found is none)
-  text + totals(plan, "{moves.with_commas()} to move ({recoveries.with_commas()} to recover)")
+  text
+    + totals(plan, "{moves.with_commas()} to move ({recoveries.with_commas()} to recover)")
+    + pruned
 }
 
 pub fn moved_line(stray: Stray, home: Str) -> Text { line("moved", stray, escape(home)) }
@@ -54,6 +63,10 @@ pub fn summary(plan: Plan, tally: Tally) -> Text {
   moves = "{tally.moved.with_commas()} moved ({tally.recovered.with_commas()} recovered)"
   failures = if tally.failed > 0 { "  {tally.failed.with_commas()} failed\n" } else { "" }
   totals(plan, moves) + failures
+}
+
+fn folder_total(count: Int, words: Str) -> Text {
+  "  {count.with_noun("folder", "folders")} {words}\n"
 }
 
 fn totals(plan: Plan, moves: Str) -> Text {

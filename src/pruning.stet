@@ -1,0 +1,35 @@
+// Finds the folders that a refile's moves empty.
+import system
+import ./planning { Stray }
+import ./store { Store }
+
+// Returns the folders that are emptied if the moves are made and every removal works. They come
+// deepest first, and then in byte order.
+pub fn emptied_folders(store: Store, strays: [Stray]) -> List<Text> {
+  var moved = Set<Text>(), vacated = Set<Text>(), occupied = Set<Text>()
+  for stray in strays {
+    :move(home, _) = stray.action else continue
+    moved.add(stray.chosen)
+    add_folders_above(stray.chosen, edit vacated)
+    add_folders_above(home, edit occupied)
+  }
+
+  for path, _ in store.files {
+    if not moved.has(path) { add_folders_above(path, edit occupied) }
+  }
+
+  // A folder that no form leaves stays, even if it's empty.
+  for folder in store.folder_paths() {
+    if not vacated.has(folder) { add_folders_above(folder, edit occupied) }
+  }
+
+  emptied = vacated.keys().filter(folder => not occupied.has(folder))
+  emptied.sorted_by(folder => (-folder.count("/"), system.raw_name_bytes(folder)))
+}
+
+// The top of the store isn't one of them.
+fn add_folders_above(path: Str, edit folders: Set<Text>) {
+  for at, byte in path.bytes {
+    if byte == '/' { folders.add(path[..at]) }
+  }
+}
