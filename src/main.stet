@@ -198,12 +198,13 @@ fn run_refile(folder: Path, desk: Desk, options: RefileOptions) -> Outcome {
   var gaps = List<Gap>()
   scanned = store.scan(folder, edit gaps)
   plan = planning.plan_for(scanned, desk, edit gaps)
+  linked = if options.prune and gaps.is_empty() { scanned.linked_folders(edit gaps) } else { Set() }
   scanned.check_folders(edit gaps)
   if not gaps.is_empty() { return conclude(gaps, true) }
   if options.apply { return apply_plan(folder, scanned, desk, plan) }
 
   emptied = if options.prune { pruning.emptied_folders(scanned, plan.strays) } else { none }
-  io.write_stdout(refile_report.preview(plan, emptied))
+  io.write_stdout(refile_report.preview(plan, emptied, linked))
   if plan.strays.is_empty() { :clean } else { :needs_attention }
 }
 

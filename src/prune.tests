@@ -84,3 +84,44 @@ test "an incomplete plan prints what it does without --prune" with scenarios {
     expect folders() == ["old"]
   })
 }
+
+// Each of these leads to or through old/x.
+fn make_link_that_needs_a_folder() {
+  file_details.make_pipe("store/pipe", 0o600)
+  file_details.make_symlink("store/old/x", "alias")
+  target = each(
+    "old/x",
+    "./old//x/.",
+    "/here/store/old/x/",
+    "../store/old/x",
+    "old/x/..",
+    "old/x/../../0041.pdf",
+    "old/x/../../pipe",
+    "../alias",
+    "/../here/alias/../../0041.pdf",
+    "top/top/old/x/../..",
+  )
+
+  file_details.make_symlink(".", "store/top")
+  file_details.make_symlink(system.any_path(target), "store/link")
+}
+
+test "an emptied folder is kept if a link leads to it or through it" with scenarios {
+  with_tool(() => {
+    write_store(["0041.pdf", "old/x/y/0042.pdf", "old/z/0043.pdf"])
+    make_link_that_needs_a_folder()
+    plan = run_command(flatten)
+    expect folder_lines(plan)
+      == ["remove\told/x/y", "kept\told/x\ta link leads here", "remove\told/z"]
+    expect plan.exit_code == 1 and plan.stdout.ends_with("  0 held\n  2 folders to remove\n")
+  })
+}
+
+test "a link's way goes on from where another link leads, and not from that link" with scenarios {
+  with_tool(() => {
+    write_store(["old/0042.pdf", "x/old/0043.pdf", "x/empty/"])
+    file_details.make_symlink("x/empty", "store/down")
+    file_details.make_symlink("down/../old", "store/link")
+    expect folder_lines(run_command(flatten)) == ["kept\tx/old\ta link leads here", "remove\told"]
+  })
+}

@@ -1,7 +1,11 @@
 // Finds the folders that a refile's moves empty.
 import system
+import ./names { parent_folder }
 import ./planning { Stray }
 import ./store { Store }
+
+// Why an emptied folder has to stay.
+pub type Obstacle = linked
 
 // Returns the folders that are emptied if the moves are made and every removal works. They come
 // deepest first, and then in byte order.
@@ -32,4 +36,19 @@ fn add_folders_above(path: Str, edit folders: Set<Text>) {
   for at, byte in path.bytes {
     if byte == '/' { folders.add(path[..at]) }
   }
+}
+
+// Offers each emptied folder to `remove`, which says whether it has gone, and counts those that
+// have. The folders above one that stays are passed over.
+pub fn sweep<E>(emptied: [Text], remove: fn(Str) -> Bool fails E) -> Int {
+  var occupied = Set<Text>(), removed = 0
+  for folder in emptied {
+    if not occupied.has(folder) and remove(folder) {
+      removed += 1
+    } else {
+      occupied.add(parent_folder(folder))
+    }
+  }
+
+  removed
 }

@@ -2,12 +2,13 @@
 import ./escaping { escape }
 import ./moving { Failure }
 import ./planning { Hold, Plan, Stray }
+import ./pruning { Obstacle }
 
 // The moves that recover a lost form are counted in `moved` too.
 pub data Tally { moved: Int = 0, recovered: Int = 0, failed: Int = 0 }
 
 // `emptied` is none without --prune.
-pub fn preview(plan: Plan, emptied: List<Text>?) -> Text {
+pub fn preview(plan: Plan, emptied: List<Text>?, linked: Set<Text>) -> Text {
   var text = ""
   for stray in plan.strays {
     text.add(match stray.action {
@@ -18,8 +19,13 @@ pub fn preview(plan: Plan, emptied: List<Text>?) -> Text {
 
   var pruned = ""
   if emptied is some(folders) {
-    for folder in folders { text.add("remove\t{escape(folder)}\n") }
-    pruned = folder_total(folders.size, "to remove")
+    removals = pruning.sweep(folders, folder => {
+      is_linked = linked.has(folder)
+      text.add(if is_linked { kept_line(folder, :linked) } else { "remove\t{escape(folder)}\n" })
+      not is_linked
+    })
+
+    pruned = folder_total(removals, "to remove")
   }
 
   moves = plan.strays.count(stray => stray.action is :move(_, _))
@@ -49,6 +55,14 @@ pub fn failed_line(stray: Stray, failure: Failure) -> Text {
     :crosses_disks => "its home is on another disk"
     :refused(reason) => "{reason}"
   })
+}
+
+pub fn kept_line(folder: Str, obstacle: Obstacle) -> Text {
+  why = match obstacle {
+    :linked => "a link leads here"
+  }
+
+  "kept\t{escape(folder)}\t{why}\n"
 }
 
 pub fn warning_for(stray: Stray) -> Text {

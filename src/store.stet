@@ -9,6 +9,7 @@ import ./names
 import ./stamps { Sighting, Stamp }
 
 const max_path_bytes = 4095  // This is Linux's PATH_MAX, less the zero that ends a path.
+const max_links = 40         // Linux follows no more than this in one path.
 
 // A broken link leads nowhere, or loops. A special file is a pipe, a socket or a device.
 pub type Kind = regular | link | broken_link | special
@@ -162,6 +163,57 @@ fn Store.stamp_at(self, path: Str) -> Stamp? {
 }
 
 pub fn Store.folder_paths(self) -> Set<Text> { Set.of(@folders.map(folder => folder.path)) }
+
+// Returns each folder that a link leads to or through. A link to old/../42 needs old too.
+pub fn Store.linked_folders(self, edit gaps: List<Gap>) -> Set<Text> {
+  claim if gaps.is_empty() { (old gaps).is_empty() }
+
+  var folders = Set<Text>()
+  for path, kind in @files {
+    if kind == :link {
+      @trace_link(path, edit folders) catch e { gaps.push(:unreadable(e)) }
+    }
+  }
+
+  folders
+}
+
+// Follows a link one name at a time, as the system does, and adds the store's folders on its way.
+fn Store.trace_link(self, link: Str, edit folders: Set<Text>) {
+  var here: Text = names.parent_folder(@absolute(link)), links_followed = 0
+  var names_left: List<Text> = [names.file_name(link)]  // The next one is last.
+  while names_left.pop() is some(name) {
+    if name is "" | "." { continue }
+    next: Text = if name == ".." { names.parent_folder(here) } else { "{here}/{name}" }
+    if @link_text_at(next) is some(text) {
+      // The scan got to the end of this link, so a loop is new.
+      links_followed += 1
+      if links_followed > max_links { fail io.error(@system_path(link), :changed) }
+      if text.starts_with("/") { here = "" }
+      for part in reverse text.split('/').list() { names_left.push(part) }
+    } else {
+      if next.strip_prefix(@root) is some(path) and not @files.has(path) { folders.add(path) }
+      here = next
+    }
+  }
+}
+
+// Returns none unless there's a link at this absolute path, which has no link on the way.
+fn Store.link_text_at(self, absolute: Str) -> Text? {
+  if @root.starts_with("{absolute}/") { return none }
+  if absolute.strip_prefix(@root) is some(path) {
+    if @files.get(path) != :link { return none }
+    text = file_details.link_target_in(@top, path) catch e {
+      fail io.error(@system_path(path), e.reason)
+    }
+
+    return system.decode_file_name(text)
+  }
+
+  outside = @system_path(absolute)
+  if file_details.metadata(outside, follow: false)?.kind != :link { return none }
+  system.decode_file_name(file_details.link_target(outside))
+}
 
 // Looks at a regular file that the walk listed, and fails if it has gone.
 pub fn Store.sighting_of(self, path: Str) -> Sighting {
