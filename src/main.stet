@@ -19,7 +19,7 @@ import ./twins
 // Only `refile --apply` ever changes the store, or any other file.
 claim never uses files except [files.read, apply_plan]
 
-claim before apply_plan(_, _, _, _) {
+claim before apply_plan(_, _, _, _, _, _) {
   any cli.read<Options>(_, _, _, _, _) returned options {
     options.command is :refile(_, _, refile_options) and refile_options.apply
   }
@@ -180,7 +180,7 @@ spec fn have_all_moved(strays: [Stray]) -> Bool {
 fn run_refile(folder: Path, desk: Desk, options: RefileOptions) -> Outcome {
   // Nothing moves unless the walk and the plan saw everything, and the folders stood still for
   // both.
-  claim before apply_plan(_, _, _, _) {
+  claim before apply_plan(_, _, _, _, _, _) {
     store.walk_saw_everything()
       and store_stood_still()
       and every planning.plan_for(_, _, its_gaps) returned _ { its_gaps.is_empty() }
@@ -201,15 +201,24 @@ fn run_refile(folder: Path, desk: Desk, options: RefileOptions) -> Outcome {
   linked = if options.prune and gaps.is_empty() { scanned.linked_folders(edit gaps) } else { Set() }
   scanned.check_folders(edit gaps)
   if not gaps.is_empty() { return conclude(gaps, true) }
-  if options.apply { return apply_plan(folder, scanned, desk, plan) }
+  if options.apply {
+    return apply_plan(folder, scanned, desk, plan, options.prune, linked)
+  }
 
   emptied = if options.prune { pruning.emptied_folders(scanned, plan.strays) } else { none }
   io.write_stdout(refile_report.preview(plan, emptied, linked))
   if plan.strays.is_empty() { :clean } else { :needs_attention }
 }
 
-// Each line is written before the next move, so this stops as soon as the output is lost.
-fn apply_plan(folder: Path, scanned: Store, desk: Desk, plan: Plan) -> Outcome {
+// Each line is written before the next change, so this stops as soon as the output is lost.
+fn apply_plan(
+  folder: Path,
+  scanned: Store,
+  desk: Desk,
+  plan: Plan,
+  should_prune: Bool,
+  linked: Set<Text>,
+) -> Outcome {
   // No file is written, removed or replaced.
   claim never uses files except [
     files.read,
@@ -229,6 +238,7 @@ fn apply_plan(folder: Path, scanned: Store, desk: Desk, plan: Plan) -> Outcome {
   claim if succeeds and result == :clean { have_all_moved(plan.strays) }
 
   var mover = Mover(folder, scanned, desk), tally = refile_report.Tally {}
+  var unmoved = Set<Text>()
   for at, stray in plan.strays {
     invariant tally.moved <= at and if tally.moved == at { have_all_moved(plan.strays[..at]) }
 
@@ -236,6 +246,7 @@ fn apply_plan(folder: Path, scanned: Store, desk: Desk, plan: Plan) -> Outcome {
       :hold(hold) => refile_report.held_line(stray, hold)
       :move(home, sighting) => if mover.move(stray, home, sighting) is some(failure) {
         tally.failed += 1
+        unmoved.add(stray.chosen)
         refile_report.failed_line(stray, failure)
       } else {
         tally.moved += 1
@@ -251,9 +262,35 @@ fn apply_plan(folder: Path, scanned: Store, desk: Desk, plan: Plan) -> Outcome {
     is_synced = false
   }
 
+  if should_prune {
+    emptied = pruning.emptied_folders(scanned, plan.strays, unmoved)
+    tally.removed = remove_folders(edit mover, emptied, linked)
+  }
+
   io.write_stdout(refile_report.summary(plan, tally))
   if tally.failed > 0 or not is_synced { return :incomplete }
   if tally.moved == plan.strays.size { :clean } else { :needs_attention }
+}
+
+// Returns how many have gone.
+fn remove_folders(edit mover: Mover, emptied: [Text], linked: Set<Text>) -> Int {
+  removed = pruning.sweep(emptied, folder => {
+    removal = mover.remove_folder(folder, linked)
+    match removal {
+      :removed => io.write_stdout(refile_report.removed_line(folder))
+      :kept(obstacle) => io.write_stdout(refile_report.kept_line(folder, obstacle))
+      :not_emptied => {}
+    }
+
+    removal == :removed
+  })
+
+  // A folder that comes back after a power cut is no failure, any more than one that's kept.
+  if removed > 0 {
+    mover.sync() catch e { io.print_error("buckets: couldn't sync {e}") }
+  }
+
+  removed
 }
 
 // The desk may have filed a form away from home during the moves, and an old scheme may be retired

@@ -1,4 +1,5 @@
-// Makes a refile's moves. No other module may change a file.
+// Makes a refile's moves, and removes the folders that they empty. No other module may change a
+// file.
 import file_details
 import io
 import system
@@ -6,6 +7,7 @@ import unix { ProcessControl }
 import ./lookup { Found }
 import ./names { parent_folder }
 import ./planning { Stray }
+import ./pruning { Obstacle }
 import ./stamps { FileId, Sighting }
 import ./store { Store }
 import ./survey { Desk }
@@ -21,11 +23,16 @@ pub type Failure =
   | crosses_disks
   | refused(system.FsError)
 
+// What became of a folder that the moves should have emptied. It's `not_emptied` if another program
+// has put something in it, or taken it away.
+pub type Removal = removed | kept(Obstacle) | not_emptied
+
 pub type Mover {
   top: io.Folder,  // follows no link, and can't leave the store
   store: read Store,
   desk: read Desk,
   unsynced_folders: Set<Text> = Set(),
+  are_moves_synced: Bool = true,
 
   // A move sets a file's change time, which its other hard links show too.
   moved_at: Map<FileId, system.FileTime> = Map(),
@@ -52,6 +59,7 @@ pub fn Mover.move(edit self, stray: Stray, home: Str, planned: Sighting) -> Fail
     }
   }
 
+  @are_moves_synced = false
   @unsynced_folders.add(parent_folder(home))
   @unsynced_folders.add(parent_folder(stray.chosen))
   if planned.has_other_names {
@@ -142,4 +150,26 @@ fn try_chown(folder: io.Folder, user: Int?, group: Int) -> Bool {
   true
 }
 
-pub fn Mover.sync(self) { @top.sync_all(@unsynced_folders.keys()) }
+pub fn Mover.remove_folder(edit self, path: Str, linked: Set<Text>) -> Removal {
+  {
+    // The system may refuse a removal before it looks at what the folder holds.
+    if not @top.list_names(path).is_empty() { return :not_emptied }
+    if linked.has(path) { return :kept(:linked) }
+
+    // A power cut could undo a move, and leave its form in a folder that has gone.
+    if not @are_moves_synced { return :kept(:moves_unsynced) }
+    if not @top.remove_folder_if_empty(path, durable: false) { return :not_emptied }
+  } catch e {
+    if e.reason is :missing | :not_folder | :link { return :not_emptied }
+    return :kept(:refused(e.reason))
+  }
+
+  _ = @unsynced_folders.swap_remove(path)
+  @unsynced_folders.add(parent_folder(path))
+  :removed
+}
+
+pub fn Mover.sync(edit self) {
+  @top.sync_all(replace(edit @unsynced_folders, Set()).keys())
+  @are_moves_synced = true
+}

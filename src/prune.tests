@@ -2,7 +2,7 @@
 import file_details
 import io
 import system
-import server/scenarios { CommandResult, run_command, write_file }
+import server/scenarios { CommandResult, main_host, run_command, write_file }
 import ./main { with_tool }
 
 const two_eras = `refile store {last:2} {first:2}/{first:3-4}`
@@ -30,7 +30,8 @@ fn folder_lines(result: CommandResult) -> List<Text> {
   lines.map(line => "{line}")
 }
 
-test "a plan lists the folders that its moves would empty" with scenarios {
+test "a plan lists the folders that its moves would empty, and --apply removes them"
+    with scenarios {
   plan = """
     move\told/x/0000007.pdf\t07/0000007.pdf
     move\t00/12/0012345.pdf\t45/0012345.pdf
@@ -46,10 +47,30 @@ test "a plan lists the folders that its moves would empty" with scenarios {
       4 folders to remove
 
     """
+  changes = """
+    moved\told/x/0000007.pdf\t07/0000007.pdf
+    moved\t00/12/0012345.pdf\t45/0012345.pdf
+    moved\t00/77/0077146.pdf\t46/0077146.pdf
+    removed\t00/12
+    removed\t00/77
+    removed\told/x
+    removed\t00
+    3 forms
+      0 at home
+      3 moved (1 recovered)
+      0 held
+      4 folders removed
+
+    """
   with_tool(() => {
     write_store(["00/12/0012345.pdf", "00/77/0077146.pdf", "old/x/0000007.pdf", "old/Thumbs.db"])
     expect run_command("{two_eras} --prune") == CommandResult { exit_code: 1, stdout: plan }
     expect folders() == ["00", "00/12", "00/77", "old", "old/x"]
+    expect run_command("{two_eras} --prune --apply") == CommandResult { stdout: changes }
+    expect folders() == ["07", "45", "46", "old"]
+    expect run_command("{two_eras} --prune") == CommandResult {
+      stdout: "3 forms\n  3 at home\n  0 to move (0 to recover)\n  0 held\n  0 folders to remove\n",
+    }
   })
 }
 
@@ -114,6 +135,12 @@ test "an emptied folder is kept if a link leads to it or through it" with scenar
     expect folder_lines(plan)
       == ["remove\told/x/y", "kept\told/x\ta link leads here", "remove\told/z"]
     expect plan.exit_code == 1 and plan.stdout.ends_with("  0 held\n  2 folders to remove\n")
+
+    applied = run_command("{flatten} --apply")
+    expect folder_lines(applied)
+      == ["removed\told/x/y", "kept\told/x\ta link leads here", "removed\told/z"]
+    expect applied.exit_code == 0 and applied.stdout.ends_with("  0 held\n  2 folders removed\n")
+    expect folders() == ["old", "old/x"] and io.exists("store/link")
   })
 }
 
@@ -123,5 +150,127 @@ test "a link's way goes on from where another link leads, and not from that link
     file_details.make_symlink("x/empty", "store/down")
     file_details.make_symlink("down/../old", "store/link")
     expect folder_lines(run_command(flatten)) == ["kept\tx/old\ta link leads here", "remove\told"]
+  })
+}
+
+test "a folder stays if a form moves into it, or a spare copy is left in it" with scenarios {
+  stdout = """
+    moved\t00/0042.pdf\t42/0042.pdf
+    moved\t11/1100.pdf\t00/1100.pdf
+    moved\t22/2244.pdf\t44/2244.pdf
+    removed\t11
+    4 forms
+      1 at home
+      3 moved (0 recovered)
+      0 held
+      1 folder removed
+
+    """
+  with_tool(() => {
+    write_store(["00/0042.pdf", "11/1100.pdf", "22/2243.pdf", "43/2243.pdf", "22/2244.pdf"])
+    expect run_command(`refile store {last:2} {first:2} --apply --prune`)
+      == CommandResult { stdout }
+  })
+}
+
+test "a folder that an earlier run emptied stays, and so do those above it" with scenarios {
+  with_tool(() => {
+    write_store(["a/b/0042.pdf", "a/c/00043.pdf"])
+    expect run_command(`refile store {last:2} --digits 4 --apply`) == CommandResult {
+      stdout: "moved\ta/b/0042.pdf\t42/0042.pdf\n1 form\n  0 at home\n  1 moved (1 recovered)\n  0 held\n",
+    }
+
+    expect run_command(`refile store {last:2} --apply --prune`) == CommandResult {
+      stdout: """
+        moved\ta/c/00043.pdf\t43/00043.pdf
+        removed\ta/c
+        2 forms
+          1 at home
+          1 moved (1 recovered)
+          0 held
+          1 folder removed
+
+        """,
+    }
+
+    expect folders() == ["42", "43", "a", "a/b"]
+  })
+}
+
+test "a held form keeps its folder, and doesn't stop the others from going" with scenarios {
+  stdout = """
+    moved\tx\\x09y/0042.pdf\t0042.pdf
+    moved\ta/z/0043.pdf\t0043.pdf
+    moved\ta-b/z/0044.pdf\t0044.pdf
+    held\tv/7.pdf\tits copies differ
+    removed\ta-b/z
+    removed\ta/z
+    removed\ta
+    removed\ta-b
+    removed\tx\\x09y
+    4 forms
+      0 at home
+      3 moved (3 recovered)
+      1 held
+      5 folders removed
+
+    """
+  with_tool(() => {
+    write_store(["x\ty/0042.pdf", "a/z/0043.pdf", "a-b/z/0044.pdf", "v/7.pdf"])
+    write_file("store/w/7.pdf", "a draft")
+    expect run_command("{flatten} --apply") == CommandResult { exit_code: 1, stdout }
+  })
+}
+
+test "a folder that the system won't remove is kept, and that's no failure" with scenarios {
+  with_tool(() => {
+    write_store(["a/b/c\t/0041.pdf", "a/d/0042.pdf"])
+    file_details.chmod("store/a/b", 0o555)
+    result = run_command("{flatten} --apply")
+    expect folder_lines(result) == ["kept\ta/b/c\\x09\taccess is denied", "removed\ta/d"]
+    expect result.exit_code == 0 and result.stdout.ends_with("  0 held\n  1 folder removed\n")
+    expect result.stderr == "" and folders() == ["a", "a/b", "a/b/c\t"]
+  })
+}
+
+test "a failed move keeps the folder that it's from, but not the one that it's for" with scenarios {
+  stdout = """
+    moved\t00/0042.pdf\t42/0042.pdf
+    failed\tx/y/1100.pdf\tits home is on another disk
+    removed\t00
+    2 forms
+      0 at home
+      1 moved (1 recovered)
+      0 held
+      1 folder removed
+      1 failed
+
+    """
+  with_tool(() => {
+    write_store(["00/0042.pdf", "x/y/1100.pdf"])
+    main_host().edit_disk(disk => disk.mount("store/x"))
+    expect run_command(`refile store {last:2} --apply --prune`)
+      == CommandResult { exit_code: 3, stdout }
+  })
+}
+
+test "no folder is removed unless the moves are on the disk" with scenarios {
+  with_tool(() => {
+    write_store(["a/b/0042.pdf"])
+    main_host().edit_disk(disk => { disk.syncs_before_failure = 0 })
+    result = run_command("{flatten} --apply")
+    expect folder_lines(result) == ["kept\ta/b\tthe moves couldn't be synced"]
+    expect result.exit_code == 3 and result.stdout.ends_with("  0 folders removed\n")
+    expect folders() == ["a", "a/b"]
+  })
+}
+
+test "a removal that can't be synced is reported, but is no failure" with scenarios {
+  with_tool(() => {
+    write_store(["a/0042.pdf"])
+    main_host().edit_disk(disk => { disk.syncs_before_failure = 2 })  // The move syncs two folders.
+    result = run_command("{flatten} --apply")
+    expect result.exit_code == 0 and folder_lines(result) == ["removed\ta"]
+    expect result.stderr.starts_with("buckets: couldn't sync ")
   })
 }

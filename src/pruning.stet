@@ -5,14 +5,15 @@ import ./planning { Stray }
 import ./store { Store }
 
 // Why an emptied folder has to stay.
-pub type Obstacle = linked
+pub type Obstacle = linked | moves_unsynced | refused(system.FsError)
 
-// Returns the folders that are emptied if the moves are made and every removal works. They come
-// deepest first, and then in byte order.
-pub fn emptied_folders(store: Store, strays: [Stray]) -> List<Text> {
+// Returns the folders that the moves empty if every removal works, deepest first and then in byte
+// order. `unmoved` has the chosen copy of each move that failed.
+pub fn emptied_folders(store: Store, strays: [Stray], unmoved: Set<Text> = Set()) -> List<Text> {
   var moved = Set<Text>(), vacated = Set<Text>(), occupied = Set<Text>()
   for stray in strays {
     :move(home, _) = stray.action else continue
+    if unmoved.has(stray.chosen) { continue }
     moved.add(stray.chosen)
     add_folders_above(stray.chosen, edit vacated)
     add_folders_above(home, edit occupied)

@@ -4,8 +4,9 @@ import ./moving { Failure }
 import ./planning { Hold, Plan, Stray }
 import ./pruning { Obstacle }
 
-// The moves that recover a lost form are counted in `moved` too.
-pub data Tally { moved: Int = 0, recovered: Int = 0, failed: Int = 0 }
+// The moves that recover a lost form are counted in `moved` too. `removed` counts folders, and
+// is none without --prune.
+pub data Tally { moved: Int = 0, recovered: Int = 0, failed: Int = 0, removed: Int? = none }
 
 // `emptied` is none without --prune.
 pub fn preview(plan: Plan, emptied: List<Text>?, linked: Set<Text>) -> Text {
@@ -57,9 +58,13 @@ pub fn failed_line(stray: Stray, failure: Failure) -> Text {
   })
 }
 
+pub fn removed_line(folder: Str) -> Text { "removed\t{escape(folder)}\n" }
+
 pub fn kept_line(folder: Str, obstacle: Obstacle) -> Text {
   why = match obstacle {
     :linked => "a link leads here"
+    :moves_unsynced => "the moves couldn't be synced"
+    :refused(reason) => "{reason}"
   }
 
   "kept\t{escape(folder)}\t{why}\n"
@@ -76,7 +81,8 @@ fn line(word: Str, stray: Stray, detail: Str) -> Text {
 pub fn summary(plan: Plan, tally: Tally) -> Text {
   moves = "{tally.moved.with_commas()} moved ({tally.recovered.with_commas()} recovered)"
   failures = if tally.failed > 0 { "  {tally.failed.with_commas()} failed\n" } else { "" }
-  totals(plan, moves) + failures
+  pruned = if tally.removed is some(count) { folder_total(count, "removed") } else { "" }
+  totals(plan, moves) + pruned + failures
 }
 
 fn folder_total(count: Int, words: Str) -> Text {
