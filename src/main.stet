@@ -237,7 +237,7 @@ fn apply_plan(
 
   claim if succeeds and result == :clean { have_all_moved(plan.strays) }
 
-  var mover = Mover(folder, scanned, desk), tally = refile_report.Tally {}
+  var mover = Mover(folder, scanned, desk, should_prune), tally = refile_report.Tally {}
   var unmoved = Set<Text>()
   for at, stray in plan.strays {
     invariant tally.moved <= at and if tally.moved == at { have_all_moved(plan.strays[..at]) }

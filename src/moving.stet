@@ -31,17 +31,21 @@ pub type Mover {
   top: io.Folder,  // follows no link, and can't leave the store
   store: read Store,
   desk: read Desk,
+  will_prune: Bool,
   unsynced_folders: Set<Text> = Set(),
   are_moves_synced: Bool = true,
 
   // A move sets a file's change time, which its other hard links show too.
   moved_at: Map<FileId, system.FileTime> = Map(),
+
+  // How each folder looked when this run had last taken something out of it, if it will prune.
+  left_as: Map<Text, Sighting> = Map(),
 }
 
-pub fn Mover.new(folder: Path, store: Store, desk: Desk) -> Mover {
+pub fn Mover.new(folder: Path, store: Store, desk: Desk, will_prune: Bool) -> Mover {
   // A chmod can't always make up for the umask: it drops set-group-ID if the group isn't ours.
   _ = ProcessControl.umask(0)
-  Mover { top: io.Folder.open_to_edit(folder), store, desk }
+  Mover { top: io.Folder.open_to_edit(folder), store, desk, will_prune }
 }
 
 // Returns none if the chosen copy has moved home.
@@ -61,7 +65,7 @@ pub fn Mover.move(edit self, stray: Stray, home: Str, planned: Sighting) -> Fail
 
   @are_moves_synced = false
   @unsynced_folders.add(parent_folder(home))
-  @unsynced_folders.add(parent_folder(stray.chosen))
+  @note_departure_from(parent_folder(stray.chosen))
   if planned.has_other_names {
     // This move is made whatever happens here. Without the time, the others will fail.
     moved = stamps.sighting_in(@top, home) catch _ { none }
@@ -69,6 +73,15 @@ pub fn Mover.move(edit self, stray: Stray, home: Str, planned: Sighting) -> Fail
   }
 
   none
+}
+
+fn Mover.note_departure_from(edit self, folder: Str) {
+  @unsynced_folders.add(folder)
+  if @will_prune and not folder.is_empty() {
+    // Without this sighting, the folder will be kept.
+    seen = stamps.folder_sighting_in(@top, folder) catch _ { none }
+    if seen is some(now) { @left_as[folder] = now }
+  }
 }
 
 fn Mover.rename_if_unchanged(self, stray: Stray, home: Str, expected: Sighting) {
@@ -158,6 +171,10 @@ pub fn Mover.remove_folder(edit self, path: Str, linked: Set<Text>) -> Removal {
 
     // A power cut could undo a move, and leave its form in a folder that has gone.
     if not @are_moves_synced { return :kept(:moves_unsynced) }
+
+    // An empty folder that another program has put in its place may be meant to be there.
+    now = stamps.folder_sighting_in(@top, path) else return :not_emptied
+    if @left_as.get(path) != now { return :kept(:changed) }
     if not @top.remove_folder_if_empty(path, durable: false) { return :not_emptied }
   } catch e {
     if e.reason is :missing | :not_folder | :link { return :not_emptied }
@@ -165,7 +182,7 @@ pub fn Mover.remove_folder(edit self, path: Str, linked: Set<Text>) -> Removal {
   }
 
   _ = @unsynced_folders.swap_remove(path)
-  @unsynced_folders.add(parent_folder(path))
+  @note_departure_from(parent_folder(path))
   :removed
 }
 

@@ -1,7 +1,9 @@
 // These tests run the real `refile --prune` on a simulated machine.
 import file_details
 import io
+import sim
 import system
+import tasks
 import server/scenarios { CommandResult, main_host, run_command, write_file }
 import ./main { with_tool }
 
@@ -272,5 +274,171 @@ test "a removal that can't be synced is reported, but is no failure" with scenar
     result = run_command("{flatten} --apply")
     expect result.exit_code == 0 and folder_lines(result) == ["removed\ta"]
     expect result.stderr.starts_with("buckets: couldn't sync ")
+  })
+}
+
+// Starts a refile, and pauses it for `meanwhile` once it has emptied a/b, and then moved 0042.pdf.
+// It has yet to move c/d/0043.pdf.
+fn prune_around(meanwhile: concurrent fn() fails io.Error) -> CommandResult {
+  var operation = 0
+  loop {
+    operation += 1
+    io.Folder.open_to_edit(".").remove_tree("store")
+    write_store(["a/b/0041.pdf", "x/0042.pdf", "c/d/0043.pdf"])
+    (result, some(has_meddled)) = sim.pause_at_file_operation(
+      operation,
+      1m,
+      () => run_command("{flatten} --apply"),
+      _ => {
+        if not (io.exists("store/0042.pdf") catch e { panic("{e}") }) { return false }
+        _ = tasks.sleep(10ms)
+        expect meanwhile() succeeds
+        true
+      },
+    ) else panic("0042.pdf never moved")
+
+    if has_meddled { return result }
+  }
+}
+
+test "a folder gets no line if another program fills it or takes it away" with scenarios {
+  meddling = each("file", "folder", "removal", "file in its place")
+  with_tool(() => {
+    result = prune_around(() => {
+      if meddling is not "file" | "folder" { io.remove("store/a/b") }
+      match meddling {
+        "file" => {
+          write_store(["a/b/Thumbs.db"])
+          file_details.chmod("store/a", 0o555)
+        }
+        "folder" => write_store(["a/b/e/"])
+        "file in its place" => write_store(["a/b"])
+        else => {}
+      }
+    })
+
+    expect folder_lines(result) == ["removed\tc/d", "removed\tc", "removed\tx"]
+    expect result.exit_code == 0 and folders().has("a")
+    expect io.exists("store/a/b") == (meddling != "removal")
+  })
+}
+
+test "a folder isn't removed if another program empties it, or puts it in an emptied one's place"
+    with scenarios {
+  with_tool(() => {
+    result = prune_around(() => {
+      io.remove("store/c/d/0043.pdf")
+      io.remove("store/a/b")
+      io.make_folders("store/a/b")
+    })
+
+    expect folder_lines(result)
+      == ["kept\ta/b\tit may have changed since it was emptied", "removed\tx"]
+    expect folders() == ["a", "a/b", "c", "c/d"]
+  })
+}
+
+test "a link in an emptied folder's place is left alone, and stops the sync" with scenarios {
+  with_tool(() => {
+    result = prune_around(() => {
+      io.remove("store/a/b")
+      file_details.make_symlink("../x", "store/a/b")
+    })
+
+    expect folder_lines(result)
+      == ["c/d", "x"].map(folder => "kept\t{folder}\tthe moves couldn't be synced")
+    expect result.exit_code == 3 and io.exists("store/a/b")
+  })
+}
+
+const prune_nested = `refile store {last:2}/{first:2} old/{first:2} --apply --prune`
+
+// Runs a refile for each of its file operations, with `interrupt` just before that one.
+fn interrupt_each_operation(
+  interrupt: concurrent fn(Int),
+  check: fn(CommandResult) fails io.Error,
+) {
+  var operation = 0
+  loop {
+    operation += 1
+    io.Folder.open_to_edit(".").remove_tree("store")
+    write_store(["old/00/0041.pdf", "old/11/1141.pdf", "x/0042.pdf", "x/empty/", "y/0043.pdf"])
+    file_details.make_symlink("y/../x", "store/link")
+    io.sync_tree(".")
+    (result, some(_)) = sim.pause_at_file_operation(
+      operation,
+      1m,
+      () => run_command(prune_nested),
+      interrupt,
+    ) else return
+
+    check(result)
+  }
+}
+
+// Nothing is lost, each folder that's said to have gone has, and a rerun finishes the moves.
+fn check_no_harm(result: CommandResult) {
+  for line in folder_lines(result) {
+    if line.strip_prefix("removed\t") is some(folder) { expect not folders().has(folder) }
+  }
+
+  expect run_command(prune_nested).exit_code == 0
+  store = io.Folder.open_to_read("store")
+  for path in ["41/00/0041.pdf", "41/11/1141.pdf", "42/00/0042.pdf", "43/00/0043.pdf"] {
+    expect store.read_text(path) == "signed"
+  }
+
+  expect io.exists("store/link/empty")
+}
+
+test "wherever a pruning refile is killed or loses power, nothing is lost" with scenarios {
+  power_cut: Int? = each(none, 0, 1, 2)
+  with_tool(() => {
+    interrupt_each_operation(
+      caller => sim.kill(caller),
+      result => if power_cut is some(seed) {
+        main_host().edit_disk(disk => disk.restart(seed))
+        check_no_harm(CommandResult {})  // A folder may come back.
+      } else {
+        check_no_harm(result)
+      },
+    )
+  })
+}
+
+test "wherever the disk fails, a pruning refile loses nothing, and says so or finishes"
+    with scenarios {
+  with_tool(() => {
+    interrupt_each_operation(
+      _ => main_host().edit_disk(disk => { disk.failing_calls = [0] }),
+      result => {
+        main_host().edit_disk(disk => { disk.failing_calls = [] })
+        if result.exit_code == 0 and not result.stdout.contains("kept\told") {
+          expect not folders().has("old")
+        }
+
+        check_no_harm(result)
+      },
+    )
+  })
+}
+
+test "two pruning refiles at once lose nothing" with scenarios {
+  with_tool(() => {
+    interrupt_each_operation(
+      _ => { expect run_command(prune_nested).exit_code == 0 },
+      result => check_no_harm(result),
+    )
+  })
+}
+
+test "the removals outlast a power cut after the run" with scenarios {
+  seed = each(0..8)
+  with_tool(() => {
+    write_store(["a/b/0041.pdf", "c/d/0042.pdf", "c/Thumbs.db"])
+    io.sync_tree(".")
+    expect run_command("{flatten} --apply").exit_code == 0
+    main_host().edit_disk(disk => disk.restart(seed))
+    expect folders() == ["c"]
   })
 }

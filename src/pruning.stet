@@ -5,7 +5,7 @@ import ./planning { Stray }
 import ./store { Store }
 
 // Why an emptied folder has to stay.
-pub type Obstacle = linked | moves_unsynced | refused(system.FsError)
+pub type Obstacle = changed | linked | moves_unsynced | refused(system.FsError)
 
 // Returns the folders that the moves empty if every removal works, deepest first and then in byte
 // order. `unmoved` has the chosen copy of each move that failed.

@@ -62,6 +62,7 @@ pub fn removed_line(folder: Str) -> Text { "removed\t{escape(folder)}\n" }
 
 pub fn kept_line(folder: Str, obstacle: Obstacle) -> Text {
   why = match obstacle {
+    :changed => "it may have changed since it was emptied"
     :linked => "a link leads here"
     :moves_unsynced => "the moves couldn't be synced"
     :refused(reason) => "{reason}"

@@ -18,10 +18,17 @@ pub type FileId = (Int, Int)
 pub data Sighting { id: FileId, stamp: Stamp, has_other_names: Bool }
 
 // Returns none unless there's a regular file at this path, with no link on the way.
-pub fn sighting_in(folder: io.Folder, path: Str) -> Sighting? {
+pub fn sighting_in(folder: io.Folder, path: Str) -> Sighting? { sighting_of(:file, folder, path) }
+
+// The same, for a folder.
+pub fn folder_sighting_in(folder: io.Folder, path: Str) -> Sighting? {
+  sighting_of(:folder, folder, path)
+}
+
+fn sighting_of(kind: system.FileKind, folder: io.Folder, path: Str) -> Sighting? {
   there = file_details.metadata_in(folder, path) catch io.Error { reason: :link, .. } { none }
   now = try there
-  if now.kind != :file { return none }
+  if now.kind != kind { return none }
   Sighting { id: (now.device, now.inode), stamp: Stamp(now), has_other_names: now.links > 1 }
 }
 
