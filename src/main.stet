@@ -367,12 +367,11 @@ fn run(options: Options) -> Outcome {
       run_trial(folder.path(), naming, parse_schemes(sources), trial_options)
     :refile(folder, sources, refile_options) => {
       desk = Desk { naming, schemes: parse_schemes(sources) }
+
+      // The typed path may go through a folder that's about to be removed.
+      lasting = if refile_options.prune { store.direct_path(folder.path()) } else { folder.path() }
       outcome = run_refile(folder.path(), desk, refile_options)
-      if refile_options.apply and outcome == :clean {
-        look_again(folder.path(), desk)
-      } else {
-        outcome
-      }
+      if refile_options.apply and outcome == :clean { look_again(lasting, desk) } else { outcome }
     }
   }
 }

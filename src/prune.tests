@@ -277,6 +277,25 @@ test "a removal that can't be synced is reported, but is no failure" with scenar
   })
 }
 
+test "the store's path may go through a folder that's removed, but the top stays" with scenarios {
+  with_tool(() => {
+    write_store(["old/0042.pdf"])
+    result = run_command("refile store/old/.. . --apply --prune")
+    expect result.exit_code == 0 and folder_lines(result) == ["removed\told"]
+    expect io.list_names("store") == ["0042.pdf"]
+  })
+}
+
+test "a store that can't be opened is reported as it is without --prune" with scenarios {
+  command = "refile {each("missing", "store/0042.pdf", "store/0042.pdf/x", "store/locked")} ."
+  with_tool(() => {
+    write_store(["0042.pdf", "locked/"])
+    file_details.chmod("store/locked", 0)
+    result = run_command("{command} --prune")
+    expect result.exit_code == 2 and result == run_command(command)
+  })
+}
+
 // Starts a refile, and pauses it for `meanwhile` once it has emptied a/b, and then moved 0042.pdf.
 // It has yet to move c/d/0043.pdf.
 fn prune_around(meanwhile: concurrent fn() fails io.Error) -> CommandResult {

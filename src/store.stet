@@ -77,6 +77,9 @@ pub fn scan(top: Path, edit gaps: List<Gap>) -> Store {
   store
 }
 
+// Returns a path to the store that goes through none of the folders in it, as store/old/.. does.
+pub fn direct_path(top: Path) -> Path { system.any_path(io.real_path(top)) }
+
 fn failure_to_look_up(entry: file_trees.WalkEntry) -> system.FsError? {
   _ = file_trees.metadata_of(entry) catch e { return e.reason }
   none
