@@ -272,3 +272,31 @@ pub fn Model.where_links_lead(self) -> List<Place?> {
     .filter(place => place.folder != :outside and @entries.get(place) is some(:link(_)))
     .map(place => @follow(place))
 }
+
+// Returns the store's real folders, deepest first and then in order.
+pub fn Model.folders(self) -> List<Text> {
+  paths: List<Text> = ["00/07", "00", "0007", "07", "7"]
+  paths.filter(path => not @folder_links.any((folder, _) => folder.path() == path))
+}
+
+// Whether the folder held something before the moves, and `after` them has nothing in it but
+// folders that are removed.
+fn Model.is_emptied(self, path: Str, after: Model) -> Bool {
+  if path == "00" { return @is_removed("00/07", after) }
+  @entries.any((place, _) => place.folder.path() == path)
+    and not after.entries.any((place, _) => place.folder.path() == path)
+}
+
+fn Model.is_removed(self, path: Str, after: Model) -> Bool {
+  @is_emptied(path, after) and not @folder_links.any((_, target) => target.path() == path)
+}
+
+// Returns each emptied folder, and whether it's removed. It's kept if a link leads to it.
+pub fn Model.pruned(self, plan: [Decision]) -> List<(Text, Bool)> {
+  var after = copy self
+  for decision in plan {
+    if decision.verdict is :move(home) { after.move(decision.chosen, home) }
+  }
+
+  @folders().filter(path => @is_emptied(path, after)).map(path => (path, @is_removed(path, after)))
+}

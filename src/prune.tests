@@ -22,7 +22,7 @@ fn write_store(paths: [Text]) {
   }
 }
 
-fn folders() -> List<Text> {
+pub fn folders() -> List<Text> {
   listed = io.Folder.open_to_read("store").walk(enter: _ => true)
   listed.filter(entry => entry.stat.kind == :folder).map(entry => entry.name).sorted()
 }
@@ -293,6 +293,57 @@ test "a store that can't be opened is reported as it is without --prune" with sc
     file_details.chmod("store/locked", 0)
     result = run_command("{command} --prune")
     expect result.exit_code == 2 and result == run_command(command)
+  })
+}
+
+// A form's home is 1/1, 1/2, 2/1 or 2/2, and a folder's name is 1, 2 or 1-.
+type Digit = Int where 1 <= it <= 2
+type Way = List<Int> where it.size <= 4
+type Thing = form(first: Digit, last: Digit) | other_file | nothing
+type Things = List<(Way, Thing)> where it.size <= 8
+
+// Returns the names in each folder.
+fn listings() -> Map<Text, List<Text>> {
+  store = io.Folder.open_to_read("store")
+  var listed = Map<Text, List<Text>>()
+  for folder in folders() { listed[folder] = store.list_names(folder) }
+  listed
+}
+
+// This is the ticket's definition. `after` is from a refile without --prune.
+fn is_emptied(path: Str, before: Map<Text, List<Text>>, after: Map<Text, List<Text>>) -> Bool {
+  held = before.get(path) else return false
+  not held.is_empty() and after[path].all(name => is_emptied("{path}/{name}", before, after))
+}
+
+test "in any tree, just the emptied folders go" (things: Things) with scenarios {
+  var paths: List<Text> = ["Thumbs.db"]
+  for at, (way, thing) in things {
+    folder = way.map(step => "{["1", "2", "1-"][step.floor_mod(3)]}/").join("")
+    match thing {
+      :form(first, last) => paths.push("{folder}{first}{at}{last}.pdf")
+      :other_file => paths.push("{folder}Thumbs.db")
+      :nothing => paths.push("{folder}empty/")
+    }
+  }
+
+  command = `refile store {first:1}/{last:1}`
+  with_tool(() => {
+    write_store(paths)
+    before = listings()
+    expect run_command("{command} --apply").exit_code == 0
+    after = listings()
+    emptied = before.keys()
+      .filter(path => is_emptied(path, before, after))
+      .sorted_by(path => -path.count("/"))
+
+    io.Folder.open_to_edit(".").remove_tree("store")
+    write_store(paths)
+    expect folder_lines(run_command("{command} --prune")) == emptied.map(path => "remove\t{path}")
+    applied = run_command("{command} --prune --apply")
+    expect applied.exit_code == 0
+    expect folder_lines(applied) == emptied.map(path => "removed\t{path}")
+    expect folders() == after.keys().filter(path => not emptied.has(path))
   })
 }
 

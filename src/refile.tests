@@ -7,6 +7,7 @@ import tasks
 import server/scenarios { CommandResult, main_host, read_file, run_command, write_file }
 import ./main { keeping_time, run_during, with_tool }
 import ./model { Era, Eras, Model, Oddities, Scan }
+import ./prune { folders }
 
 const three_eras = `store {last:2} {first:2}/{first:3-4} .`
 const two_eras = `store {last:2} old`
@@ -489,16 +490,29 @@ fn entries() -> Map<Text, Text> {
   described
 }
 
-fn check_refile(disk: Model, eras: [Era]) {
-  command = "refile store {eras.map(era => era.source).join(" ")}"
+fn check_refile(disk: Model, eras: [Era], should_prune: Bool = false) {
+  option = if should_prune { " --prune" } else { "" }
+  command = "refile store {eras.map(era => era.source).join(" ")}{option}"
   plan = disk.plan(eras)
   moves = plan.filter(decision => decision.verdict is :move(_))
-  stdout = plan.map(decision => decision.line()).join("") + """
+  pruned = if should_prune { disk.pruned(plan) } else { [] }
+  removed = pruned.filter(((_, is_removed)) => is_removed).map(((path, _)) => path)
+  lines = plan.map(decision => decision.line()) + pruned.map(((path, is_removed)) => {
+    if is_removed { "remove\t{path}\n" } else { "kept\t{path}\ta link leads here\n" }
+  })
+
+  folder_total = if should_prune {
+    "  {removed.size.with_noun("folder", "folders")} to remove\n"
+  } else {
+    ""
+  }
+
+  stdout = lines.join("") + """
     {disk.forms().size.with_noun("form", "forms")}
       {disk.forms().size - plan.size} at home
       {moves.size} to move ({moves.count(move => move.is_lost)} to recover)
       {plan.size - moves.size} held
-
+    {folder_total}
     """
   with_tool(() => {
     disk.write_to_disk()
@@ -520,6 +534,7 @@ fn check_refile(disk: Model, eras: [Era]) {
       stdout: stdout
         .replace("move\t", "moved\t")
         .replace("to move", "moved")
+        .replace("to remove", "removed")
         .replace("to recover", "recovered"),
     }
 
@@ -533,6 +548,7 @@ fn check_refile(disk: Model, eras: [Era]) {
 
     // `after` is now the model of what's on the disk.
     expect entries() == expected
+    expect folders() == disk.folders().filter(path => not removed.has(path)).sorted()
     expect after.where_links_lead() == disk.where_links_lead()
     for at, served in disk.served(eras) {
       expect served is none or after.served(eras)[at] == served
@@ -545,6 +561,21 @@ fn check_refile(disk: Model, eras: [Era]) {
 test "a refile matches the model" (scans: List<Scan>, oddities: Oddities, eras: Eras)
     with scenarios {
   check_refile(Model(scans, if each(true, false) { oddities } else { [] }), eras)
+}
+
+test "a pruning refile matches the model" (scans: List<Scan>, oddities: Oddities, eras: Eras)
+    with scenarios {
+  check_refile(Model(scans, if each(true, false) { oddities } else { [] }), eras, true)
+}
+
+test "a store is pruned rightly, whichever folder a link in it leads to" with scenarios {
+  scans = [
+    Scan { place: model.Place { folder: :nested, form: :four_digits }, is_signed: true },
+    Scan { place: model.Place { folder: :one_digit, form: :one_digit }, is_signed: true },
+  ]
+
+  link: model.Oddity = :link_to_folder(each(model.Folder.all), each(model.Folder.all))
+  check_refile(Model(scans, [link]), [each(Era.all)], true)
 }
 
 // A generated store's links seldom all lead somewhere.
