@@ -61,3 +61,15 @@ diff - summary <<'END'
   0 misplaced (0 lost)
   0 unrecognized
 END
+
+# Each form leaves a folder of its own, and ten of those share a parent.
+mkdir spread
+(
+  cd spread
+  seq -w 0 4999 | sed 's|\(...\)\(.\)|\1/\2|' | xargs mkdir -p
+  seq -w 0 4999 | sed 's|\(...\)\(.\)|\1/\2/&.pdf|' | xargs touch
+)
+"$PROGRAM" refile spread new --apply --prune > out
+[ "$(tail -n 1 out)" = '  5,500 folders removed' ]
+[ "$(ls spread)" = new ]
+[ "$(ls spread/new | wc -l)" = 5000 ]

@@ -118,6 +118,18 @@ expect_text out 'new/43/M0043\xe9.pdf'
 expect_exit 0 "$PROGRAM" survey desk 'new/{last:2}' --prefix M
 rm -r desk
 
+# Pruning removes the working folder and one whose path is too long for the system, but not one
+# that was empty already, or that a link goes through.
+mkdir -p desk/old desk/way desk/inbox/empty "desk/$long_path" "lost/$long_path"
+touch desk/old/M0041.pdf desk/way/M0042.pdf desk/inbox/M0043.pdf "lost/$long_path/M0044.pdf"
+mv lost "desk/$long_path"
+ln -s "$PWD/alias/way/../inbox" desk/link
+(cd desk/old && "$PROGRAM" refile ../old/.. . --prefix M --apply --prune) > out
+expect_text out "$(printf 'kept\tway\ta link leads here')"
+expect_text out '  26 folders removed'
+[ "$(cd desk && echo */ */*)" = 'inbox/ link/ way/ inbox/empty link/empty' ]
+rm -r desk
+
 expect_exit 2 "$PROGRAM" survey missing old
 expect_text err 'no such file or folder'
 
