@@ -8,7 +8,7 @@ import ./crowding_report
 import ./moving { Mover }
 import ./names { Naming }
 import ./planning { Plan, Stray }
-import ./pruning
+import ./pruning { is_below }
 import ./refile_report
 import ./schemes { Scheme }
 import ./store { Gap, Store }
@@ -22,6 +22,13 @@ claim never uses files except [files.read, apply_plan]
 claim before apply_plan(_, _, _, _, _, _) {
   any cli.read<Options>(_, _, _, _, _) returned options {
     options.command is :refile(_, _, refile_options) and refile_options.apply
+  }
+}
+
+// It removes one of the store's own folders only with --prune.
+claim before Mover.remove_folder(_, _, _) {
+  any cli.read<Options>(_, _, _, _, _) returned options {
+    options.command is :refile(_, _, refile_options) and refile_options.prune
   }
 }
 
@@ -171,10 +178,30 @@ fn run_trial(folder: Path, naming: Naming, proposals: [Scheme], options: TrialOp
   conclude(gaps, leaves_forms_out)
 }
 
+spec fn has_moved(stray: Stray) -> Bool {
+  stray.action is :move(home, _) and io.Folder.rename_new(_, stray.chosen, home) returned _
+}
+
 spec fn have_all_moved(strays: [Stray]) -> Bool {
-  every stray in strays {
-    stray.action is :move(home, _) and io.Folder.rename_new(_, stray.chosen, home) returned _
-  }
+  every stray in strays { has_moved(stray) }
+}
+
+spec fn has_moved_out_of(folder: Str, strays: [Stray]) -> Bool {
+  any stray in strays { has_moved(stray) and is_below(stray.chosen, folder) }
+}
+
+// Whether this run has moved every file that the scan listed below the folder, and some file from
+// below each folder there, so that none of them was empty to begin with.
+spec fn has_emptied(folder: Str, scanned: Store, strays: [Stray]) -> Bool {
+  has_moved_out_of(folder, strays)
+    and (every path in scanned.folder_paths() {
+      if is_below(path, folder) { has_moved_out_of(path, strays) }
+    })
+    and every path, _ in scanned.files {
+      if is_below(path, folder) {
+        any stray in strays { has_moved(stray) and stray.chosen == path }
+      }
+    }
 }
 
 fn run_refile(folder: Path, desk: Desk, options: RefileOptions) -> Outcome {
@@ -237,10 +264,19 @@ fn apply_plan(
 
   claim if succeeds and result == :clean { have_all_moved(plan.strays) }
 
+  // Apart from a move's own draft, the only folders that go are those that this run has emptied.
+  claim never uses io.Folder.remove_folder_if_empty except [Mover.move, Mover.remove_folder]
+  claim before Mover.remove_folder(_, pruned, its_linked) {
+    should_prune and its_linked == linked and has_emptied(pruned, scanned, plan.strays)
+  }
+
   var mover = Mover(folder, scanned, desk, should_prune), tally = refile_report.Tally {}
   var unmoved = Set<Text>()
   for at, stray in plan.strays {
     invariant tally.moved <= at and if tally.moved == at { have_all_moved(plan.strays[..at]) }
+    invariant every done in plan.strays[..at] {
+      if done.action is :move(_, _) { unmoved.has(done.chosen) or has_moved(done) }
+    }
 
     io.write_stdout(match stray.action {
       :hold(hold) => refile_report.held_line(stray, hold)
@@ -274,6 +310,10 @@ fn apply_plan(
 
 // Returns how many have gone.
 fn remove_folders(edit mover: Mover, emptied: [Text], linked: Set<Text>) -> Int {
+  claim before Mover.remove_folder(_, folder, its_linked) {
+    emptied.has(folder) and its_linked == linked
+  }
+
   removed = pruning.sweep(emptied, folder => {
     removal = mover.remove_folder(folder, linked)
     match removal {

@@ -164,6 +164,12 @@ fn try_chown(folder: io.Folder, user: Int?, group: Int) -> Bool {
 }
 
 pub fn Mover.remove_folder(edit self, path: Str, linked: Set<Text>) -> Removal {
+  claim before io.Folder.remove_folder_if_empty(_, removed, _) {
+    removed == path and not linked.has(path)
+  }
+
+  claim (result == :removed) == (io.Folder.remove_folder_if_empty(_, path) returned true)
+
   {
     // The system may refuse a removal before it looks at what the folder holds.
     if not @top.list_names(path).is_empty() { return :not_emptied }

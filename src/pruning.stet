@@ -7,11 +7,62 @@ import ./store { Store }
 // Why an emptied folder has to stay.
 pub type Obstacle = changed | linked | moves_unsynced | refused(system.FsError)
 
+pub spec fn is_below(path: Str, folder: Str) -> Bool {
+  folder.size < path.size and path[folder.size] == '/' and path[..folder.size] == folder
+}
+
+spec fn moves(stray: Stray, unmoved: Set<Text>) -> Bool {
+  stray.action is :move(_, _) and not unmoved.has(stray.chosen)
+}
+
+spec fn is_moved(path: Str, strays: [Stray], unmoved: Set<Text>) -> Bool {
+  any stray in strays { moves(stray, unmoved) and stray.chosen == path }
+}
+
+spec fn loses_a_form(folder: Str, strays: [Stray], unmoved: Set<Text>) -> Bool {
+  any stray in strays { moves(stray, unmoved) and is_below(stray.chosen, folder) }
+}
+
+spec fn gains_a_form(folder: Str, strays: [Stray], unmoved: Set<Text>) -> Bool {
+  any stray in strays {
+    moves(stray, unmoved) and stray.action is :move(home, _) and is_below(home, folder)
+  }
+}
+
+spec fn keeps_a_file(folder: Str, store: Store, strays: [Stray], unmoved: Set<Text>) -> Bool {
+  any path, _ in store.files {
+    is_below(path, folder) and not is_moved(path, strays, unmoved)
+  }
+}
+
+spec fn keeps_a_folder(folder: Str, store: Store, strays: [Stray], unmoved: Set<Text>) -> Bool {
+  any path in store.folder_paths() {
+    is_below(path, folder) and not loses_a_form(path, strays, unmoved)
+  }
+}
+
 // Returns the folders that the moves empty if every removal works, deepest first and then in byte
 // order. `unmoved` has the chosen copy of each move that failed.
 pub fn emptied_folders(store: Store, strays: [Stray], unmoved: Set<Text> = Set()) -> List<Text> {
+  claim every folder: Text {
+    result.has(folder)
+      == (loses_a_form(folder, strays, unmoved)
+        and not gains_a_form(folder, strays, unmoved)
+        and not keeps_a_file(folder, store, strays, unmoved)
+        and not keeps_a_folder(folder, store, strays, unmoved))
+  }
+
   var moved = Set<Text>(), vacated = Set<Text>(), occupied = Set<Text>()
-  for stray in strays {
+  for at, stray in strays {
+    invariant every path: Text { moved.has(path) == is_moved(path, strays[..at], unmoved) }
+    invariant every folder: Text {
+      vacated.has(folder) == loses_a_form(folder, strays[..at], unmoved)
+    }
+
+    invariant every folder: Text {
+      occupied.has(folder) == gains_a_form(folder, strays[..at], unmoved)
+    }
+
     :move(home, _) = stray.action else continue
     if unmoved.has(stray.chosen) { continue }
     moved.add(stray.chosen)
@@ -20,12 +71,29 @@ pub fn emptied_folders(store: Store, strays: [Stray], unmoved: Set<Text> = Set()
   }
 
   for path, _ in store.files {
+    invariant every folder: Text {
+      occupied.has(folder)
+        == (gains_a_form(folder, strays, unmoved) or any done, _ in store.files {
+          not _rest.has(done) and is_below(done, folder) and not moved.has(done)
+        })
+    }
+
     if not moved.has(path) { add_folders_above(path, edit occupied) }
   }
 
   // A folder that no form leaves stays, even if it's empty.
-  for folder in store.folder_paths() {
-    if not vacated.has(folder) { add_folders_above(folder, edit occupied) }
+  folders = store.folder_paths()
+  for path in folders {
+    invariant every folder: Text {
+      occupied.has(folder)
+        == (gains_a_form(folder, strays, unmoved)
+          or keeps_a_file(folder, store, strays, unmoved)
+          or any done in folders {
+            not _rest.has(done) and is_below(done, folder) and not vacated.has(done)
+          })
+    }
+
+    if not vacated.has(path) { add_folders_above(path, edit occupied) }
   }
 
   emptied = vacated.keys().filter(folder => not occupied.has(folder))
@@ -34,6 +102,10 @@ pub fn emptied_folders(store: Store, strays: [Stray], unmoved: Set<Text> = Set()
 
 // The top of the store isn't one of them.
 fn add_folders_above(path: Str, edit folders: Set<Text>) {
+  claim every folder: Text {
+    folders.has(folder) == ((old folders).has(folder) or is_below(path, folder))
+  }
+
   for at, byte in path.bytes {
     if byte == '/' { folders.add(path[..at]) }
   }
