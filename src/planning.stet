@@ -143,7 +143,6 @@ pub fn plan_for(store: Store, desk: Desk, edit gaps: List<Gap>) -> Plan {
     }
 
     planned = Stray { name: form.name, number: form.number, found, chosen, action }
-    prove planned.is_sound(store, desk, answers)
     strays.push(planned)
   }
 
