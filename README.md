@@ -85,7 +85,7 @@ moved	77/10/0077145-w4.pdf	45/0077145-w4.pdf
   1 moved (1 recovered)
   0 held
 ```
-One copy moves: the one that the lookup finds, or for a lost form the first that a survey lists. Other copies stay, as do emptied folders. A moved file keeps its name, bytes, owner, mode and modification time. A new folder gets its parent's mode, and its owner and group where that's allowed, so refile as root or as the desk's user.
+One copy moves: the one that the lookup finds, or for a lost form the first that a survey lists. Other copies stay, as do emptied folders unless you give `--prune`. A moved file keeps its name, bytes, owner, mode and modification time. A new folder gets its parent's mode, and its owner and group where that's allowed, so refile as root or as the desk's user.
 
 A form is `held` instead, for the first of these reasons that applies.
 
@@ -99,9 +99,42 @@ A form is `held` instead, for the first of these reasons that applies.
 
 Nothing moves if a trial would be incomplete, or the plan needs something that can't be read or that changes meanwhile. A move is listed as `failed` if its copy or its form's lookup has changed since the plan, its home has become blocked, it would cross disks, or the system refuses. The others go on. If a refile is stopped, run it again to finish the job.
 
+### Clearing away emptied folders
+With `--prune`, a refile removes each *emptied* folder after its last move. That's one that held something before the run, and that this run's moves leave with nothing in it but other folders that it removes. So a folder that was empty already stays, with those above it, and so do one that a form moves into and the top of the store.
+```console
+$ mkdir -p store/00/77 store/inbox
+$ touch store/00/77/0077146-w4.pdf
+$ buckets refile store {last:2} {first:2}/{first:3-4} . --prune
+move	00/77/0077146-w4.pdf	46/0077146-w4.pdf
+remove	00/77
+3 forms
+  2 at home
+  1 to move (0 to recover)
+  0 held
+  1 folder to remove
+$ buckets refile store {last:2} {first:2}/{first:3-4} . --prune --apply
+moved	00/77/0077146-w4.pdf	46/0077146-w4.pdf
+removed	00/77
+3 forms
+  2 at home
+  1 moved (0 recovered)
+  0 held
+  1 folder removed
+```
+Folders are listed deepest first. One that still holds something, as after a failed move, gets no line. An emptied folder that has to stay is listed as `kept`, with one of these reasons. It isn't counted, the folders above it stay and get no line, and the exit code doesn't change.
+
+| Reason | Meaning |
+|-|-|
+| a link leads here | A symbolic link in the store leads to it, or through it as old/../42 does. Only this reason shows in a plan. |
+| the moves couldn't be synced | A power cut could still put a form back in it. |
+| it may have changed since it was emptied | Another program changed or replaced it, or the disk wouldn't say. |
+| access is denied, or another of the system's | The system refused. |
+
+**A rerun doesn't remove the folders that a stopped refile had already emptied,** or those above them, since it can't tell them from folders that are meant to be empty. The same goes for those that were kept, or emptied without `--prune`, and for any that a power cut during the run brings back. Remove them by hand. The plan lists them, if you save it first.
+
 ### Retiring an old scheme
 1. Run `refile` with all of the desk's schemes, in its order, and read the plan. If you leave one out, its forms count as lost, and the copy that moves home may not be the one that the desk gets today.
-2. Run it with `--apply`. Settle the held forms and the failed moves, and repeat until it exits with 0. The first scheme alone then finds every form.
+2. Run it with `--apply`, and with `--prune` each time if the emptied folders should go. Settle the held forms and the failed moves, and repeat until it exits with 0. The first scheme alone then finds every form.
 3. Run `survey` with all of the schemes, and go through what it lists.
 4. Take the old scheme out of the desk's software.
 
@@ -112,6 +145,7 @@ A refile takes no lock, so an idle store is safest. Otherwise, mind these limits
 - **A lookup that overlaps a move can miss the form,** or get a copy from a later scheme, if it tries the home just before the move and the old place just after. A program that saves to a path that it found earlier will make a hidden copy there.
 - **Each move is checked just before it's made, but not in the same step.** A change to the copy or the lookup in between is missed. A file that arrives at the home is still never overwritten, except on a disk that has neither hard links nor a rename that refuses to replace. On one that has only the first, such as NFS, a move is a link and then a removal. There a kill can leave both names, and a file that's saved at the old one in between is lost.
 - **A link that's made after the plan can be broken by a move,** unless it changes that form's lookup. So can any link outside the store. A lost form's other copies aren't compared again after the plan.
+- **`--prune` checks each folder just before it removes it, but not in the same step.** It never removes one that holds anything. But an empty folder that takes an emptied one's place can go instead, if it comes in between, or just as the last entry is taken out. A program that's about to save in an emptied folder may find it gone, and a link to one is broken if it's made after the plan or is outside the store.
 - **A folder that changes during the plan stops the refile,** so a busy store may take several tries. Before it exits with 0, it looks over the store again, and exits with 1 if a form is away from home by then, or with 3 if that look is incomplete. It can't speak for forms that are filed later.
 
 ## Exit codes
@@ -124,7 +158,7 @@ A refile takes no lock, so an idle store is safest. Otherwise, mind these limits
 | 141 | A survey's reader stopped early, as `head` does. A trial or a refile exits with 2 for that. |
 
 ## What's proved, and what's tested
-- **Only `refile --apply` changes any file.** The compiler checks that all file operations outside one function are reads, and it's proved that this function runs only for that command line. It can only make folders, remove empty ones, set modes, owners and times, rename without replacing, and sync. The runtime also refuses any change outside the store. That it removes and sets only its own new folders is only tested.
+- **Only `refile --apply` changes any file.** The compiler checks that all file operations outside one function are reads, and it's proved that this function runs only for that command line. It can only make folders, remove empty ones, set modes, owners and times, rename without replacing, and sync. The runtime also refuses any change outside the store. That a move removes and sets only its own new folders is only tested.
 - **Each file that the scan lists gets exactly one class,** and the four totals add up. It's unrecognized just when it isn't a regular file or its name has no member number. That the scan lists every file, with its right kind, is only tested.
 - **Any other file is reachable, hidden or misplaced just as defined above,** by what was seen at each scheme's place, in the order that the schemes were typed. Unless it's marked unsure, its class holds whatever the unreadable places contain. Finding what's at a place behind a link or an unreadable folder, and noticing a folder that can't be searched, are only tested.
 - **No form has two reachable copies,** however the disk changes or fails during the survey.
@@ -137,9 +171,10 @@ A refile takes no lock, so an idle store is safest. Otherwise, mind these limits
 - **Nothing moves unless the walk saw everything,** the plan recorded no failure, and each folder that the scan stamped was found with the same stamp after the plan. Only the plan's moves are tried.
 - **A planned move takes the copy that the lookup was seen to find, if there is one, to its place under the first scheme that was typed.** No link that the scan listed was seen to lead to that copy, and the scan listed no file or link at its home or on the way. A lost form moves only if each copy that was gathered for it compared equal to the first. Which copy of a lost form is chosen, finding twins and folders in the way, and that a form is held only for the reason given, are only tested.
 - **A refile is clean only if each form that the scan lists was seen at home, or was renamed to it.** With `--apply`, the second look also has to see everything, and every form at home.
+- **A folder is pruned only with `--prune`, and only if this run has emptied it,** going by what the scan listed: every file below it has been renamed to its home, and at least one from below it and from below each of its subfolders. The folders that are picked out are just those of that kind that no form moves into. The rest is only tested: that the top stays, the order, that each one is then removed, finding the folders that links need, noticing another program's changes, and that nothing else differs without `--prune`.
 
 That a refile loses nothing, keeps every link, and leaves the lookup with the same bytes is tested, but isn't proved as a whole. So are the checks before each move, and new folders' modes and owners. Those tests use the model, and a kill, a power cut, a failing disk, a second refile or a file that arrives at the home, before each call in turn. Moves across disks, and refiling as a user other than root, are tried only on a simulated disk.
 
 The proofs stop before anything is printed. The reports' lines, and the number that each outcome exits with, are only tested. The tests include a simple model on generated stores with links, pipes and schemes in any order, the removal of every harmless copy from such a store, folders locked in each way, a disk that fails at each call in turn, a copy or a link that's changed, or a form or a folder that's moved, before each call in turn, and scripts on a real disk.
 
-Measured by hand with a warm cache, a survey of a million files, with 100,000 pairs of 2 KB copies, took about 3 s and 180 MB. With a million forms behind linked folders, it took about 3 s and 310 MB, and with 300,000 that each had a link of their own, 7 s and 175 MB. One of 200,000 forms, each in its own folder, took 2.4 s and 60 MB. Refiling a million forms took 4 s to plan, and 22 s and 510 MB with its 515,000 moves. Each new folder is synced, so 100,000 moves that each needed one took 31 s, and would take longer on a slower disk.
+Measured by hand with a warm cache, a survey of a million files, with 100,000 pairs of 2 KB copies, took about 3 s and 180 MB. With a million forms behind linked folders, it took about 3 s and 310 MB, and with 300,000 that each had a link of their own, 7 s and 175 MB. One of 200,000 forms, each in its own folder, took 2.4 s and 60 MB. Refiling a million forms took 4 s to plan, and 22 s and 510 MB with its 515,000 moves. Each new folder is synced, so 100,000 moves that each needed one took 31 s, and would take longer on a slower disk. With `--prune`, a million moves that emptied 10,100 folders took 47 s and 630 MB, and 200,000 that each emptied one took 21 s, against 14 s without it.
