@@ -462,6 +462,7 @@ fn check_no_harm(result: CommandResult) {
 }
 
 test "wherever a pruning refile is killed or loses power, nothing is lost" with scenarios {
+  set_time_limit(120s)
   power_cut: Int? = each(none, 0, 1, 2)
   with_tool(() => {
     interrupt_each_operation(
