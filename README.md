@@ -158,23 +158,34 @@ A refile takes no lock, so an idle store is safest. Otherwise, mind these limits
 | 141 | A survey's reader stopped early, as `head` does. A trial or a refile exits with 2 for that. |
 
 ## What's proved, and what's tested
-- **Only `refile --apply` changes any file.** The compiler checks that all file operations outside one function are reads, and it's proved that this function runs only for that command line. It can only make folders, remove empty ones, set modes, owners and times, rename without replacing, and sync. The runtime also refuses any change outside the store. That a move removes and sets only its own new folders is only tested.
-- **Each file that the scan lists gets exactly one class,** and the four totals add up. It's unrecognized just when it isn't a regular file or its name has no member number. That the scan lists every file, with its right kind, is only tested.
-- **Any other file is reachable, hidden or misplaced just as defined above,** by what was seen at each scheme's place, in the order that the schemes were typed. Unless it's marked unsure, its class holds whatever the unreadable places contain. Finding what's at a place behind a link or an unreadable folder, and noticing a folder that can't be searched, are only tested.
+Each command begins with a *scan*, which lists the store's files, folders and links. A run is *clean* if it earns exit code 0, and *incomplete* if it earns 3. The proofs share three gaps.
+- **They go by what the program saw.** It's only tested that the scan lists everything, with its right kind, and records all that it couldn't read. So is finding what's behind a link or in an unreadable folder.
+- **They know nothing of the desk's permissions.** The program looks with the rights of whoever runs it, so a form that's reachable or at home for root may be in a folder that the desk can't enter.
+- **They stop before anything is printed.** The lines of reports and plans, and the number that each outcome exits with, are only tested.
+
+### Proved of surveys and trials
+- **Each file gets exactly one class,** and the four totals add up. It's unrecognized just when it isn't a regular file or its name has no member number.
+- **Any other file is reachable, hidden or misplaced just as defined above,** with the schemes in the order that they were typed. Unless its reason begins with `unsure:`, its class holds whatever the unreadable places contain.
 - **No form has two reachable copies,** however the disk changes or fails during the survey.
-- **Leading zeros are kept,** from a file's name to the paths that a survey tries and the folders that a trial counts. The number is every digit at its place in the name, and a scheme's fields copy exactly the digits that they name. A scheme with `{number}` never puts 42 and 042 in one folder. Parsing a scheme's text into its fields is only tested.
-- **A hidden copy is called harmless only if it and the first copy were both opened, and all their bytes were equal.** It's said to differ only if they weren't, and neither verdict trusts the sizes that the disk reports. That supposes that neither changes while it's read, so both files' sizes, modification times and change times are checked around every comparison. A write that moves none of those would be missed: one through a memory mapping, one already under way, or one within a tick of the disk's clock of the last. Joining a file's path to the store's, to open it, is only tested. So is the rule that a linked copy isn't harmless.
-- **A survey is incomplete if anything went unseen:** the scan recorded a failure, a link that it recorded couldn't be followed or at that moment led nowhere or to a file or folder outside the store, a class is unsure, or a hidden copy is unchecked. The first two hold for a trial too. That the scan records every link and all that it couldn't read, and that a run is incomplete only when something went unseen, are only tested.
-- **A survey or trial is incomplete unless each folder that the scan stamped is found with the same stamp again.** The rest is only tested: that a stamp is the folder's size, modification time and change time, that every folder gets one before it's listed, and that they're checked after the last of the reading. A change that moves none of the three is missed.
-- **A complete survey is clean just when every file is reachable, a harmless copy, a link or a special file, and no two forms that the scan lists have names that differ only in case.** The files that are picked out for their case are just the copies of such forms.
-- **A trial counts each form that the scan lists once,** however many copies it has, in its own folder or as having none, for every scheme that was typed. The counts of members and subfolders, the statistics and whether a trial needs attention are only tested.
-- **Nothing moves unless the walk saw everything,** the plan recorded no failure, and each folder that the scan stamped was found with the same stamp after the plan. Only the plan's moves are tried.
-- **A planned move takes the copy that the lookup was seen to find, if there is one, to its place under the first scheme that was typed.** No link that the scan listed was seen to lead to that copy, and the scan listed no file or link at its home or on the way. A lost form moves only if each copy that was gathered for it compared equal to the first. Which copy of a lost form is chosen, finding twins and folders in the way, and that a form is held only for the reason given, are only tested.
-- **A refile is clean only if each form that the scan lists was seen at home, or was renamed to it.** With `--apply`, the second look also has to see everything, and every form at home.
-- **A folder is pruned only with `--prune`, and only if this run has emptied it,** going by what the scan listed: every file below it has been renamed to its home, and at least one from below it and from below each of its subfolders. The folders that are picked out are just those of that kind that no form moves into. The rest is only tested: that the top stays, the order, that each one is then removed, finding the folders that links need, noticing another program's changes, and that nothing else differs without `--prune`.
+- **Leading zeros are kept,** from a file's name to the paths that a survey tries and the folders that a trial counts. A scheme's fields copy exactly the digits that they name, and one with `{number}` never puts 42 and 042 in one folder. Parsing a scheme's text into its fields is only tested.
+- **A hidden copy is called harmless only if all its bytes equal the first copy's,** and is said to differ only if they don't. That supposes that neither changes while it's read, so their sizes, modification times and change times are checked around every comparison. A write that moves none of those would be missed: one through a memory mapping, one already under way, or one within a tick of the disk's clock of the last. Working out each file's full path, to open it, is only tested. So is the rule that a linked copy isn't harmless.
+- **A survey or trial is incomplete if anything went unseen:** the scan recorded a failure, or a link couldn't be followed, led nowhere, or led to a file or folder outside the store. A survey also is if a class is unsure or a hidden copy couldn't be compared. That no run is called incomplete without cause is only tested.
+- **A survey or trial is incomplete unless each folder looks the same when it's checked again.** It's only tested that this compares the folder's size, modification time and change time, from before it's listed to after the last of the reading. A change that moves none of the three is missed.
+- **A complete survey is clean just when every file is reachable, a harmless copy, a link, a pipe, a socket or a device, and no two forms' names differ only in case.** The files that are picked out for their case are just the copies of such forms.
+- **A trial counts each form once for each scheme,** however many copies it has, in its own folder or as having none. The counts of members and subfolders, the statistics and whether a trial needs attention are only tested.
 
-That a refile loses nothing, keeps every link, and leaves the lookup with the same bytes is tested, but isn't proved as a whole. So are the checks before each move, and new folders' modes and owners. Those tests use the model, and a kill, a power cut, a failing disk, a second refile or a file that arrives at the home, before each call in turn. Moves across disks, and refiling as a user other than root, are tried only on a simulated disk.
+### Proved of refiles
+- **Only `refile --apply` changes any file.** It can only make folders, remove empty ones, set modes, owners and times, rename without replacing, and sync. The runtime also refuses any change outside the store.
+- **Nothing moves unless the scan saw everything,** choosing the moves recorded no failure, and each folder looked the same after the plan.
+- **Only the plan's moves are tried.** That a move does nothing but rename its copy and make the folders for its home is only tested.
+- **A planned move takes the copy that the lookup finds, if there is one, to its home.** No link in the store leads to that copy, and no file or link is at its home or on the way. A lost form moves only if each copy that was found compared equal to the first. Which of its copies is chosen is only tested. So are holding a form for its case or for a folder at its home, and that the reason given for a hold is right.
+- **A refile is clean only if each form was at home, or was renamed to it.** With `--apply`, a second look also has to see everything, and every form at home. That it looks at the right folder is only tested.
+- **A folder is pruned only with `--prune`, and only if this run has emptied it.** That is, this run has moved home every file below it, and neither it nor any subfolder was empty to begin with. The rest is only tested: that every emptied folder goes, and in what order, that the top and the folders that links need stay, noticing another program's changes, and that `--prune` changes nothing else.
 
-The proofs stop before anything is printed. The reports' lines, and the number that each outcome exits with, are only tested. The tests include a simple model on generated stores with links, pipes and schemes in any order, the removal of every harmless copy from such a store, folders locked in each way, a disk that fails at each call in turn, a copy or a link that's changed, or a form or a folder that's moved, before each call in turn, and scripts on a real disk.
+### Only tested
+That a refile loses nothing, keeps every link, and leaves the lookup with the same bytes isn't proved as a whole. Nor are the checks before each move, or new folders' modes and owners. The tests put a kill, a power cut, a failing disk, a second refile or a file that arrives at the home before each of a refile's calls to the system in turn. Moves across disks, and refiling as a user other than root, are tried only on a simulated disk.
 
+The tests also compare the program with a simple model, on generated stores with links, pipes and schemes in any order, and remove every harmless copy from such stores. They lock folders in each way. Before each of a survey's calls in turn, they fail the disk, change a copy or a link, or move a form or a folder. Scripts try the program on a real disk.
+
+## Speed
 Measured by hand with a warm cache, a survey of a million files, with 100,000 pairs of 2 KB copies, took about 3 s and 180 MB. With a million forms behind linked folders, it took about 3 s and 310 MB, and with 300,000 that each had a link of their own, 7 s and 175 MB. One of 200,000 forms, each in its own folder, took 2.4 s and 60 MB. Refiling a million forms took 4 s to plan, and 22 s and 510 MB with its 515,000 moves. Each new folder is synced, so 100,000 moves that each needed one took 31 s, and would take longer on a slower disk. With `--prune`, a million moves that emptied 10,100 folders took 47 s and 630 MB, and 200,000 that each emptied one took 21 s, against 14 s without it.
