@@ -281,6 +281,25 @@ test "a user who can't give a new folder away still gives it its parent's mode" 
   })
 }
 
+test "on a disk that ignores modes, a form moves only if its folder's is right anyway"
+    with scenarios {
+  mode = each(0o755, 0o700, 0o2755)
+  with_tool(() => {
+    write_file("store/old/0042.pdf", "")
+    file_details.chmod("store", mode)
+    main_host().edit_disk(disk => { disk.fixed_mode = 0o755 })
+    result = run_command("refile {two_eras} --apply")
+    if mode == 0o755 {
+      expect result.exit_code == 0 and access_to("store/42") == access_to("store")
+    } else {
+      expect result.exit_code == 3 and folders() == ["old"]
+      expect result.stdout.starts_with(
+        "failed\told/0042.pdf\t42 couldn't be given its parent's mode and ACLs\n"
+      )
+    }
+  })
+}
+
 test "a folder that has a draft's name is left alone if it holds anything" with scenarios {
   with_tool(() => {
     for path in ["store/old/0042.pdf", "store/.refile-42/notes"] { write_file(path, "") }

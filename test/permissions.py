@@ -1,6 +1,7 @@
 #!/usr/bin/env python3
 # Checks the modes and ACLs of the folders that the built program, $PROGRAM, makes. The simulated
 # disk has no ACLs, nor Linux's rules for set-group-ID. It starts in an empty folder.
+import itertools
 import os
 import shutil
 import struct
@@ -24,6 +25,8 @@ def acl(owner, group, other, desk=None):
 
 
 DESK_MAY_WRITE = acl(7, 5, 0, desk=7)
+DESK_MAY_READ = acl(7, 7, 5, desk=5)
+NO_OTHERS = acl(7, 7, 0)
 
 
 def make_folder(path, mode, group=OUR_GROUP, access=None, default=None):
@@ -58,6 +61,22 @@ def check_moved(result):
         assert describe(path) == describe("store"), (path, describe(path), describe("store"))
 
 
+def check_failed(result):
+    why = "new couldn't be given its parent's mode and ACLs"
+    assert result.returncode == 3, result
+    assert result.stdout.startswith(f"failed\told/0042.pdf\t{why}\n"), result
+    assert os.listdir("store") == ["old"] and os.listdir("store/old") == ["0042.pdf"]
+
+
+def is_mkdir_enough():
+    umask = os.umask(0)
+    os.mkdir("store/trial", os.stat("store").st_mode)
+    os.umask(umask)
+    is_enough = describe("store/trial") == describe("store")
+    os.rmdir("store/trial")
+    return is_enough
+
+
 try:
     make_store(0o770, OTHER_GROUP, DESK_MAY_WRITE)
     subprocess.run(AS_USER + ["true"], check=True)
@@ -73,3 +92,29 @@ check_moved(refile(AS_ROOT))
 # The store's owner isn't in its group.
 make_store(0o3770, OTHER_GROUP)
 check_moved(refile(AS_USER))
+
+# Whatever the parent has, the new folders have it too, or else the form stays where it is.
+for user, mode, group, access, default in itertools.product(
+    [AS_ROOT, AS_USER],
+    [0o700, 0o775, 0o1777, 0o2770, 0o2775, 0o3770, 0o4750, 0o7770],
+    [OUR_GROUP, OTHER_GROUP],
+    [None, DESK_MAY_WRITE],
+    [None, DESK_MAY_WRITE, DESK_MAY_READ, NO_OTHERS],
+):
+    make_store(mode, group, access, default)
+
+    # Linux drops set-group-ID if a user outside the group sets the mode or the access ACL.
+    if user == AS_USER and group == OTHER_GROUP and mode & 0o2000 and not is_mkdir_enough():
+        check_failed(refile(user))
+    else:
+        check_moved(refile(user))
+
+# A stopped refile's draft may have what its parent had then.
+for user, parents, drafts in itertools.product(
+    [AS_ROOT, AS_USER],
+    itertools.product([None, DESK_MAY_WRITE], repeat=2),
+    itertools.product([None, DESK_MAY_READ], repeat=2),
+):
+    make_store(0o2770, OUR_GROUP, *parents)
+    make_folder("store/.refile-new", 0o1775, OUR_GROUP, *drafts)
+    check_moved(refile(user))
