@@ -16,6 +16,7 @@
 10. After a refile that exits with 0, the first scheme alone finds every form.
 11. The only folders that `--prune` removes are those that this run has emptied, and never the top of the store.
 12. Without `--prune`, a refile leaves every folder that it empties, and says nothing about them.
+13. A form never moves into a new folder whose mode or ACLs differ from its parent's.
 
 ## Other rules
 - A scheme can use fixed text and runs of digits from either end of the number, but no arithmetic.
@@ -41,8 +42,8 @@
 - A refile's plan reads only what it needs. The lookup stops at its first file. A lost form's copies are compared only if no earlier reason holds it, each with the first, until one differs. One that's been compared and is written before the plan ends makes the run incomplete.
 - A copy has changed since the plan if it's another file, or its size, modification time or change time has moved, as after a chmod. A refile's own move of another of its hard links doesn't count.
 - A form's lookup has changed if it stops at another scheme or another file, or finds a form that was lost. A copy that comes or goes further down the order doesn't count.
-- A new folder is made as `.refile-NAME`, and renamed to NAME once it has its mode and owner. A kill can leave that empty folder behind, and a rerun uses it. If it holds anything, the move fails.
-- A folder that was made for a move stays, even if the move then fails.
+- A new folder is made as `.refile-NAME`, and renamed to NAME once it has its mode, ACLs and owner. A kill can leave that empty folder behind, and a rerun uses it. If it holds anything, the move fails.
+- A folder that was made for a move stays, even if the move then fails, as when the next folder down can't be made.
 - A refile syncs its moves to the disk before its summary. If that fails, standard error says why, and it exits with 3.
 - Before `refile --apply` exits with 0, it looks over the store again. If a form is away from home by then, standard error names it, and it exits with 1. If that look is incomplete, the INCOMPLETE line follows the summary, and it exits with 3.
 - With `--apply`, the moves that were really made decide which folders are emptied. So a folder goes if the only move into it failed, and stays, with no line, if another program took away something that it held.

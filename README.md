@@ -85,7 +85,9 @@ moved	77/10/0077145-w4.pdf	45/0077145-w4.pdf
   1 moved (1 recovered)
   0 held
 ```
-One copy moves: the one that the lookup finds, or for a lost form the first that a survey lists. Other copies stay, as do emptied folders unless you give `--prune`. A moved file keeps its name, bytes, owner, mode and modification time. A new folder gets its parent's mode, and its owner and group where that's allowed, so refile as root or as the desk's user.
+One copy moves: the one that the lookup finds, or for a lost form the first that a survey lists. Other copies stay, as do emptied folders unless you give `--prune`. A moved file keeps its name, bytes, owner, mode and modification time.
+
+A new folder gets its parent's whole mode and both of its POSIX ACLs, if the disk has those. Otherwise the move fails, and that folder isn't left behind. It also gets its parent's owner and group where that's allowed, so refile as root or as the desk's user. Under a set-group-ID folder that has ACLs, it may take root or a member of the folder's group. Other kinds of ACL, such as NFSv4's, aren't copied or checked.
 
 A form is `held` instead, for the first of these reasons that applies.
 

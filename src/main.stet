@@ -3,6 +3,7 @@ import cli
 import file_details
 import io
 import system
+import unix
 import ./crowding
 import ./crowding_report
 import ./moving { Mover }
@@ -250,9 +251,10 @@ fn apply_plan(
   claim never uses files except [
     files.read,
     io.Folder.open_to_edit,
-    io.Folder.make_folders,
+    system.Fs.mkdir,
     io.Folder.remove_folder_if_empty,
     file_details.set_metadata,
+    unix.FileControl.set_attribute,
     io.Folder.rename_new,
     io.Folder.sync_all,
   ]

@@ -2,10 +2,11 @@
 // file.
 import file_details
 import io
-import system
-import unix { ProcessControl }
+import system { Fs }
+import unix { FileControl, ProcessControl }
 import ./lookup { Found }
 import ./names { parent_folder }
+import ./permissions { Acl, Permissions }
 import ./planning { Stray }
 import ./pruning { Obstacle }
 import ./stamps { FileId, Sighting }
@@ -21,6 +22,7 @@ pub type Failure =
   | lookup_changed
   | blocked(home: Text)
   | crosses_disks
+  | unlike_parent(folder: Text)
   | refused(system.FsError)
 
 // What became of a folder that the moves should have emptied. It's `not_emptied` if another program
@@ -124,23 +126,23 @@ fn Mover.has_folder(self, path: Str) -> Bool { path.is_empty() or @top.exists(pa
 
 fn Mover.make_folders(self, path: Str) {
   if not @has_folder(parent_folder(path)) { @make_folders(parent_folder(path)) }
-  @top.with_parent(path, (parent, name) => make_folder(parent, name))
+  is_made = @top.with_parent(path, (parent, name) => make_folder(parent, name))
+  if not is_made { fail Failure.unlike_parent(path) }
 }
 
-// The folder gets its name last. Otherwise a kill could leave one that the desk can't use, and a
-// rerun would fill it.
-fn make_folder(parent: io.Folder, name: Str) {
-  wanted = file_details.metadata_of(parent)
+// Returns false if the folder can't be given its parent's permissions. It gets its name last, or a
+// kill could leave one that the desk can't use, and a rerun would fill it.
+fn make_folder(parent: io.Folder, name: Str) -> Bool {
+  claim before io.Folder.rename_new(_, _, _, _, _) { last copy_permissions returned true }
+
   draft_name = ".refile-{name.first_bytes(max_stem_bytes)}"
   {
-    parent.make_folders(draft_name, mode: wanted.mode & 0o777, durable: false)
-    draft = parent.subfolder(draft_name)
-
-    // A stopped refile's draft is empty, so any other isn't ours to take.
-    if not draft.list_names().is_empty() { fail parent.error(draft_name, :not_empty) }
-    if not try_chown(draft, wanted.user, wanted.group) { _ = try_chown(draft, none, wanted.group) }
-    if file_details.metadata_of(draft).mode != wanted.mode {
-      file_details.set_metadata(draft, mode: wanted.mode)
+    (owners, wanted) = (file_details.metadata_of(parent), permissions.of_folder(parent))
+    draft = open_draft(parent, draft_name, wanted.mode)
+    if not try_chown(draft, owners.user, owners.group) { _ = try_chown(draft, none, owners.group) }
+    if not copy_permissions(wanted, draft) {
+      _ = parent.remove_folder_if_empty(draft_name)
+      return false
     }
 
     // This one is synced, or a power cut could take the folder away with the forms in it.
@@ -150,6 +152,42 @@ fn make_folder(parent: io.Folder, name: Str) {
 
     // Another program may have made the folder meanwhile.
     if e.reason is not :exists | :missing | :not_empty or not parent.exists(name) { fail e }
+  }
+
+  true
+}
+
+// Makes a draft, or takes the one that a stopped refile left.
+fn open_draft(parent: io.Folder, name: Str, mode: Int) -> io.Folder {
+  // `make_folders` can't set the sticky bit, and a chmod for it could drop set-group-ID.
+  match Fs.mkdir(parent.handle.entry(system.raw_name_bytes(name)), :mode(mode & 0o1777)) {
+    :done | :failed(:exists) => {}
+    :failed(reason) => fail parent.error(name, reason)
+  }
+
+  // A stopped refile's draft is empty, so any other isn't ours to take.
+  draft = parent.subfolder(name)
+  if not draft.list_names().is_empty() { fail parent.error(name, :not_empty) }
+  draft
+}
+
+// Returns whether the folder has them all afterward. Linux silently drops set-group-ID if a user
+// outside the group sets the mode or the access ACL, so this sets only what differs.
+fn copy_permissions(wanted: Permissions, folder: io.Folder) -> Bool {
+  claim if succeeds and result { last permissions.of_folder returned now and now == wanted }
+
+  had = permissions.of_folder(folder)
+  if had == wanted { return true }
+  if had.default_acl != wanted.default_acl { set_acl(folder, :default, wanted.default_acl) }
+  if had.access_acl != wanted.access_acl { set_acl(folder, :access, wanted.access_acl) }
+  if had.mode != wanted.mode { file_details.set_metadata(folder, mode: wanted.mode) }
+  permissions.of_folder(folder) == wanted
+}
+
+// With no entries, this removes the ACL.
+fn set_acl(folder: io.Folder, acl: Acl, entries: [u8]) {
+  if FileControl.set_attribute(folder.handle, acl.attribute, entries) is :failed(reason) {
+    fail folder.error("", reason)
   }
 }
 

@@ -54,6 +54,7 @@ pub fn failed_line(stray: Stray, failure: Failure) -> Text {
     :lookup_changed => "its form's lookup has changed since the plan"
     :blocked(home) => "{escape(home)} is blocked"
     :crosses_disks => "its home is on another disk"
+    :unlike_parent(folder) => "{escape(folder)} couldn't be given its parent's mode and ACLs"
     :refused(reason) => "{reason}"
   })
 }

@@ -55,10 +55,12 @@ def refile(user):
     return subprocess.run(user + command, capture_output=True, text=True, timeout=60)
 
 
-def check_moved(result):
+def check_moved(result, group=None):
     assert result.returncode == 0 and os.path.exists("store/new/42/0042.pdf"), result
+    mode, stores_group, acls = describe("store")
+    expected = mode, stores_group if group is None else group, acls
     for path in ["store/new", "store/new/42"]:
-        assert describe(path) == describe("store"), (path, describe(path), describe("store"))
+        assert describe(path) == expected, (path, describe(path), expected)
 
 
 def check_failed(result):
@@ -69,9 +71,12 @@ def check_failed(result):
 
 
 def is_mkdir_enough():
+    """Whether a new folder matches the store, once it's rid of an ACL that the store lacks."""
     umask = os.umask(0)
     os.mkdir("store/trial", os.stat("store").st_mode)
     os.umask(umask)
+    if ACCESS not in os.listxattr("store"):
+        os.setxattr("store/trial", ACCESS, b"")
     is_enough = describe("store/trial") == describe("store")
     os.rmdir("store/trial")
     return is_enough
@@ -102,12 +107,13 @@ for user, mode, group, access, default in itertools.product(
     [None, DESK_MAY_WRITE, DESK_MAY_READ, NO_OTHERS],
 ):
     make_store(mode, group, access, default)
-
-    # Linux drops set-group-ID if a user outside the group sets the mode or the access ACL.
-    if user == AS_USER and group == OTHER_GROUP and mode & 0o2000 and not is_mkdir_enough():
+    if user == AS_ROOT or group == OUR_GROUP or is_mkdir_enough():
+        check_moved(refile(user))
+    elif mode & 0o2000:
+        # Linux drops set-group-ID if a user outside the group sets the mode or the access ACL.
         check_failed(refile(user))
     else:
-        check_moved(refile(user))
+        check_moved(refile(user), OUR_GROUP)  # This user may not give the folder the other group.
 
 # A stopped refile's draft may have what its parent had then.
 for user, parents, drafts in itertools.product(
