@@ -19,6 +19,13 @@ expect_text() {
   grep -qF -- "$2" "$1" || { echo "expected '$2' in $1, but got: $(cat "$1")"; exit 1; }
 }
 
+wait_until_open() {
+  for _ in $(seq 300); do
+    sleep 0.1
+    if ls -l "/proc/$1/fd" | grep -qF "$2"; then break; fi
+  done
+}
+
 mkdir -p store/new/41 store/new/42 store/new/43 store/old store/moved
 echo signed > store/old/0041.pdf
 ln store/old/0041.pdf store/new/41/0041.pdf
@@ -83,10 +90,7 @@ touch busy/99/0500042.pdf
 truncate -s 100G busy/42/0042.pdf busy/0042.pdf
 "$PROGRAM" survey busy '{last:2}' . > busy.out 2> busy.err &
 survey=$!
-for _ in $(seq 300); do
-  sleep 0.1
-  if ls -l "/proc/$survey/fd" | grep -qF 0042.pdf; then break; fi
-done
+wait_until_open "$survey" 0042.pdf
 mv busy/99/0500042.pdf busy/00
 truncate -s 0 busy/0042.pdf
 expect_exit 3 wait "$survey"
@@ -94,6 +98,23 @@ expect_text busy.err 'busy/00 changed during the run'
 expect_text busy.err 'busy/99 changed during the run'
 expect_text busy.out 'INCOMPLETE: 3 places'
 rm -r busy
+
+# The same, while the folder above the working one is restored from a backup whose copies are equal.
+mkdir -p d/s/41 d/s/42 d/s/old
+echo signed | tee d/s/42/0042.pdf > d/s/old/0042.pdf
+cp -a d e
+echo other > d/s/old/0042.pdf
+truncate -s 100G d/s/41/0041.pdf d/s/old/0041.pdf
+(cd d/s && exec "$PROGRAM" survey . '{last:2}' old) > busy.out 2> busy.err &
+survey=$!
+wait_until_open "$survey" 0041.pdf
+mv d d.old
+mv e d
+truncate -s 0 d.old/s/old/0041.pdf
+expect_exit 3 wait "$survey"
+expect_text busy.out 'differs from 42/0042.pdf'
+expect_text busy.err 'd/s changed during the run'
+rm -r d d.old
 
 # A refile keeps each file as it is, even one with two names or a path too long for the system.
 mkdir -p desk/old "desk/$long_path" "lost/$long_path"
