@@ -17,6 +17,7 @@
 11. The only folders that `--prune` removes are those that this run has emptied, and never the top of the store.
 12. Without `--prune`, a refile leaves every folder that it empties, and says nothing about them.
 13. A form never moves into a new folder whose mode or ACLs differ from its parent's.
+14. A store that's replaced while it's being read or refiled never gets a false exit code 0.
 
 ## Other rules
 - A scheme can use fixed text and runs of digits from either end of the number, but no arithmetic.
@@ -34,6 +35,8 @@
 - A misplaced form is "lost" if the lookup finds no copy of it. Otherwise its line names the copy that's found, but the two aren't compared.
 - A file is opened only to compare it, so "reachable" says nothing about its own permissions. A folder that can be listed but not searched counts as one that can't be examined.
 - A folder also counts as changed during the run if its mode, owner or times are set, since that looks the same as a move whose time was put back. So does one that's moved or removed after it was listed, and each listed folder below it. They're named by their absolute paths.
+- The store's top counts as changed if a folder above it is replaced or moved, even if that's put back, or if the path that was typed comes to lead elsewhere while the store is being read. Setting the mode or owner of a folder above looks the same as a move, if that folder's parent gains or loses an entry too.
+- If a folder above the store is replaced or moved during a refile's moves, the INCOMPLETE line follows the summary, and it exits with 3. A refile that has earned a 3 already doesn't check for that.
 - A folder that changed is named just for that, even if it couldn't be read either.
 - Each place is looked up once, so all of a form's copies are classed by the same answer, even if a link changes or fails for a moment.
 - Files are listed folder by folder, in byte order of their names. In a listed path, each byte of a backslash, a control character or invalid UTF-8 is printed as `\xhh`.

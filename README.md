@@ -156,7 +156,7 @@ A refile takes no lock, so an idle store is safest. Otherwise, mind these limits
 | 0 | Nothing needs attention. For a refile, every form is at home. |
 | 1 | A survey found a misplaced form, a hidden copy that differs or is linked, a regular file that it doesn't recognize, or two forms whose names differ only in case. Or a proposed scheme has no folder for some form. Or a refile leaves a form away from home. |
 | 2 | The command line is wrong, the store can't be opened, or the output was lost. |
-| 3 | The report is incomplete: something couldn't be read, a link leads nowhere or leaves the store, or a folder gained, lost or renamed an entry during the run. Standard error says what. Or a refile's move failed, or couldn't be synced to the disk. |
+| 3 | The report is incomplete: something couldn't be read, a link leads nowhere or leaves the store, a folder gained, lost or renamed an entry during the run, the store was replaced while it was being read, or a folder above it was replaced. Standard error says what. Or a refile's move failed, or couldn't be synced to the disk. |
 | 141 | A survey's reader stopped early, as `head` does. A trial or a refile exits with 2 for that. |
 
 ## What's proved, and what's tested

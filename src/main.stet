@@ -12,6 +12,7 @@ import ./planning { Plan, Stray }
 import ./pruning { is_below }
 import ./refile_report
 import ./schemes { Scheme }
+import ./site { Site }
 import ./store { Gap, Store }
 import ./survey { Desk }
 import ./survey_report
@@ -398,7 +399,10 @@ fn run(options: Options) -> Outcome {
   }
 
   claim if succeeds and result == :clean and options.command is :refile(_, _, its_options) {
-    run_refile returned :clean and if its_options.apply { look_again returned :clean }
+    run_refile returned :clean
+      and if its_options.apply {
+        look_again returned :clean and last Site.has_moved returned false
+      }
   }
 
   naming = Naming { prefix: options.prefix, digit_counts: options.digits }
@@ -409,11 +413,15 @@ fn run(options: Options) -> Outcome {
       run_trial(folder.path(), naming, parse_schemes(sources), trial_options)
     :refile(folder, sources, refile_options) => {
       desk = Desk { naming, schemes: parse_schemes(sources) }
+      if not refile_options.apply { return run_refile(folder.path(), desk, refile_options) }
 
       // The typed path may go through a folder that's about to be removed.
       lasting = if refile_options.prune { store.direct_path(folder.path()) } else { folder.path() }
-      outcome = run_refile(folder.path(), desk, refile_options)
-      if refile_options.apply and outcome == :clean { look_again(lasting, desk) } else { outcome }
+      site = Site(folder.path())
+      var outcome = run_refile(folder.path(), desk, refile_options)
+      if outcome == :clean { outcome = look_again(lasting, desk) }
+      if outcome == :incomplete or not site.has_moved() { return outcome }
+      conclude([:changed(site.root)], true)
     }
   }
 }

@@ -149,7 +149,7 @@ test "a refile is incomplete if a folder above the store is replaced during its 
   with_tool(() => {
     result = refile_around(command, other, () => restore.happen())
     expect result.exit_code == 3
-    expect result.stdout.ends_with(" held\nINCOMPLETE: 1 place couldn't be examined\n")
+    expect result.stdout.ends_with("\nINCOMPLETE: 1 place couldn't be examined\n")
     expect result.stderr.ends_with("buckets: /here/a/b/s changed during the run\n")
   })
 }

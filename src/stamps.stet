@@ -17,6 +17,15 @@ pub type FileId = (Int, Int)
 // Which file was at a path, and in what state.
 pub data Sighting { id: FileId, stamp: Stamp, has_other_names: Bool }
 
+fn Sighting.new(now: unix.Metadata) -> Sighting {
+  Sighting { id: (now.device, now.inode), stamp: Stamp(now), has_other_names: now.links > 1 }
+}
+
+// Returns none if the path leads nowhere.
+pub fn sighting_at(path: Path) -> Sighting? {
+  Sighting(try file_details.metadata(path, follow: true))
+}
+
 // Returns none unless there's a regular file at this path, with no link on the way.
 pub fn sighting_in(folder: io.Folder, path: Str) -> Sighting? { sighting_of(:file, folder, path) }
 
@@ -29,9 +38,10 @@ fn sighting_of(kind: system.FileKind, folder: io.Folder, path: Str) -> Sighting?
   there = file_details.metadata_in(folder, path) catch io.Error { reason: :link, .. } { none }
   now = try there
   if now.kind != kind { return none }
-  Sighting { id: (now.device, now.inode), stamp: Stamp(now), has_other_names: now.links > 1 }
+  Sighting(now)
 }
 
+pub fn id_of(folder: io.Folder) -> FileId { Sighting(file_details.metadata_of(folder)).id }
 pub fn stamp_of(file: io.File) -> Stamp { Stamp(file_details.metadata_of(file)) }
 pub fn stamp_of_folder(folder: io.Folder) -> Stamp { Stamp(file_details.metadata_of(folder)) }
 

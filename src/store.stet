@@ -6,6 +6,7 @@ import io
 import system
 import ./lookup { Probe }
 import ./names
+import ./site { Site }
 import ./stamps { Sighting, Stamp }
 
 const max_path_bytes = 4095  // This is Linux's PATH_MAX, less the zero that ends a path.
@@ -23,7 +24,7 @@ pub type Gap =
 
 // Paths here are relative to the store, apart from those outside it, which are absolute.
 pub type Store {
-  root: Text,  // absolute, with no links, and ending in a slash
+  site: Site,
   top: io.Folder,  // reaches paths that are too long for the system
   pub readonly files: Map<Text, Kind> = Map(),  // everything but the folders
   pub readonly aliased: Set<Text> = Set(),  // files that a link with another name leads to
@@ -45,7 +46,7 @@ pub fn scan(top: Path, edit gaps: List<Gap>) -> Store {
 
   folder = io.Folder.open_to_read(top)
   var store = Store {
-    root: "{io.real_path(top).trim_suffix("/")}/",
+    site: Site(top),
     top: io.Folder.open_to_read(top),
     folders: [ListedFolder { path: "", stamp: stamps.stamp_of_folder(folder) }],
   }
@@ -74,6 +75,8 @@ pub fn scan(top: Path, edit gaps: List<Gap>) -> Store {
     :enter
   })
 
+  // The walk has finished with its handle, and the store may have been replaced between the opens.
+  store.top = folder
   store
 }
 
@@ -98,7 +101,7 @@ fn Store.record(edit self, path: Str, event: file_trees.WalkEvent) -> Gap? {
     any Store.follow(_, link) returned followed {
       link == path
         and followed is some((kind, target))
-        and if kind is :file | :folder { "{target}/".starts_with(@root) }
+        and if kind is :file | :folder { "{target}/".starts_with(@site.root) }
     }
   }
 
@@ -114,7 +117,7 @@ fn Store.record(edit self, path: Str, event: file_trees.WalkEvent) -> Gap? {
     :found(_) => @files[path] = :special
     :failed(reason) => {
       @not_entered.add(path)
-      return :unreadable(io.error(@system_path(path), reason))
+      return :unreadable(@error(path, reason))
     }
   }
 
@@ -125,18 +128,18 @@ fn Store.record_target_of(edit self, link: Str) -> Gap? {
   followed = @follow(link) catch e { return :unreadable(e) }
   (kind, target) = followed else return :leads_nowhere(link)
   if kind is not :file | :folder { return none }
-  if not "{target}/".starts_with(@root) { return :leaves_store(link, target) }
-  @targets[link] = "{target}/".trim_prefix(@root).trim_suffix("/")
+  if not "{target}/".starts_with(@site.root) { return :leaves_store(link, target) }
+  @targets[link] = "{target}/".trim_prefix(@site.root).trim_suffix("/")
   if kind == :file and names.file_name(target) != names.file_name(link) {
-    @aliased.add(target.trim_prefix(@root))
+    @aliased.add(target.trim_prefix(@site.root))
   }
 
   none
 }
 
-// Whether each folder that was listed has been found with the same stamp again.
+// Whether the store has been found in its place again, and each listed folder with the same stamp.
 pub spec fn Store.stood_still(self) -> Bool {
-  every folder in @folders {
+  Site.still_has returned true and every folder in @folders {
     any Store.stamp_at(_, path) returned stamp { path == folder.path and stamp == folder.stamp }
   }
 }
@@ -147,12 +150,18 @@ pub fn Store.check_folders(self, edit gaps: List<Gap>) {
 
   for folder in @folders {
     stamp = @stamp_at(folder.path) catch e {
-      gaps.push(:unreadable(io.error(@system_path(folder.path), e.reason)))
+      gaps.push(:unreadable(@error(folder.path, e.reason)))
       continue
     }
 
     if stamp != folder.stamp { gaps.push(:changed(@absolute(folder.path))) }
   }
+
+  is_in_place = @site.still_has(@top) catch e {
+    return gaps.push(:unreadable(@error("", e.reason)))
+  }
+
+  if not is_in_place { gaps.push(:changed(@site.root)) }
 }
 
 // Returns none if there's no longer a folder at this path.
@@ -191,11 +200,11 @@ fn Store.trace_link(self, link: Str, edit folders: Set<Text>) {
     if @link_text_at(next) is some(text) {
       // The scan got to the end of this link, so a loop is new.
       links_followed += 1
-      if links_followed > max_links { fail io.error(@system_path(link), :changed) }
+      if links_followed > max_links { fail @error(link, :changed) }
       if text.starts_with("/") { here = "" }
       for part in reverse text.split('/').list() { names_left.push(part) }
     } else {
-      if next.strip_prefix(@root) is some(path) and not @files.has(path) { folders.add(path) }
+      if next.strip_prefix(@site.root) is some(path) and not @files.has(path) { folders.add(path) }
       here = next
     }
   }
@@ -203,12 +212,10 @@ fn Store.trace_link(self, link: Str, edit folders: Set<Text>) {
 
 // Returns none unless there's a link at this absolute path, which has no link on the way.
 fn Store.link_text_at(self, absolute: Str) -> Text? {
-  if @root.starts_with("{absolute}/") { return none }
-  if absolute.strip_prefix(@root) is some(path) {
+  if @site.root.starts_with("{absolute}/") { return none }
+  if absolute.strip_prefix(@site.root) is some(path) {
     if @files.get(path) != :link { return none }
-    text = file_details.link_target_in(@top, path) catch e {
-      fail io.error(@system_path(path), e.reason)
-    }
+    text = file_details.link_target_in(@top, path) catch e { fail @error(path, e.reason) }
 
     return system.decode_file_name(text)
   }
@@ -220,12 +227,12 @@ fn Store.link_text_at(self, absolute: Str) -> Text? {
 
 // Looks at a regular file that the walk listed, and fails if it has gone.
 pub fn Store.sighting_of(self, path: Str) -> Sighting {
-  sighting = stamps.sighting_in(@top, path) catch e { fail io.error(@system_path(path), e.reason) }
-  sighting else fail io.error(@system_path(path), :changed)
+  sighting = stamps.sighting_in(@top, path) catch e { fail @error(path, e.reason) }
+  sighting else fail @error(path, :changed)
 }
 
 pub fn Store.fail_if_changed(self, path: Str, earlier: Sighting) {
-  if @sighting_of(path) != earlier { fail io.error(@system_path(path), :changed) }
+  if @sighting_of(path) != earlier { fail @error(path, :changed) }
 }
 
 // What the system said was at each path that the walk couldn't follow.
@@ -299,7 +306,7 @@ fn Store.with_link_replaced(self, path: Str) -> Text? {
 // Like a probe, but for the disk as it is now. Returns the path of the file that's found.
 pub fn Store.file_now_at(self, path: Str) -> Text? {
   some((:file, target)) = @follow(path) else return none
-  target.trim_prefix(@root)
+  target.trim_prefix(@site.root)
 }
 
 fn Store.was_walked_to(self, path: Str) -> Bool {
@@ -336,19 +343,36 @@ fn Store.follow(self, path: Str) -> (system.FileKind, Text)? {
 fn is_too_long(path: Path) -> Bool { system.raw_name_bytes(path.display()).size > max_path_bytes }
 
 // Opens a file that the walk or a probe found. Its path had no links then, so this follows none: a
-// new one might lead to another copy, which would be compared with itself.
+// new one might lead to another copy, which would be compared with itself. It starts from the
+// folder that was walked, since the store's path may lead to another by now.
 pub fn Store.open(self, path: Str) -> io.File {
   claim if succeeds {
-    any io.Folder.open(_, opened) returned file {
-      opened == @absolute(path).trim_prefix("/") and file.name == result.name
+    any io.Folder.open(folder, opened) returned file {
+      file.name == result.name
+        and if is_outside(path) {
+          opened == path.trim_prefix("/")
+        } else {
+          folder.name == @top.name and opened == path
+        }
     }
   }
 
-  io.Folder.open_to_read("/").open(@absolute(path).trim_prefix("/"))
+  {
+    if not is_outside(path) { return @top.open(path) }
+    io.Folder.open_to_read("/").open(path.trim_prefix("/"))
+  } catch e {
+    fail @error(path, e.reason)
+  }
 }
 
+pub fn Store.error(self, path: Str, reason: system.FsError) -> io.Error {
+  io.error(@system_path(path), reason)
+}
+
+pub fn is_outside(path: Str) -> Bool { path.starts_with("/") }
+
 fn Store.absolute(self, path: Str) -> Text {
-  if path.starts_with("/") { path } else { "{@root}{path}" }
+  if is_outside(path) { path } else { "{@site.root}{path}" }
 }
 
 // This isn't confined to the store, because the desk's software follows links wherever they lead.

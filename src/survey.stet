@@ -248,9 +248,13 @@ pub fn have_same_bytes(store: Store, hidden: Str, first: Str) -> Bool {
 
   one = store.open(hidden)
   other = store.open(first)
-  (one_stamp, other_stamp) = (stamps.stamp_of(one), stamps.stamp_of(other))
-  are_same = contents.are_equal(one, other)
-  stamps.fail_if_changed(one, one_stamp)
-  stamps.fail_if_changed(other, other_stamp)
-  are_same
+  {
+    (one_stamp, other_stamp) = (stamps.stamp_of(one), stamps.stamp_of(other))
+    are_same = contents.are_equal(one, other)
+    stamps.fail_if_changed(one, one_stamp)
+    stamps.fail_if_changed(other, other_stamp)
+    are_same
+  } catch e {
+    fail store.error(if e.path == one.name { hidden } else { first }, e.reason)
+  }
 }

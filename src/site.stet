@@ -1,0 +1,54 @@
+// Notices whether the store is still where it was. Its own stamp doesn't show that a folder above
+// it has been replaced, or that a link on the way now leads elsewhere.
+import io
+import system
+import ./stamps { Sighting }
+
+pub type Site {
+  typed: Path,
+  pub readonly root: Text,  // absolute, with no links, and ending in a slash
+  above: List<Sighting?>,   // from / down to the store's parent
+}
+
+pub fn Site.new(typed: Path) -> Site {
+  root = root_of(typed)
+  Site { typed, root, above: folders_above(root) }
+}
+
+fn root_of(typed: Path) -> Text { "{io.real_path(typed).trim_suffix("/")}/" }
+
+fn folders_above(root: Str) -> List<Sighting?> {
+  var sightings = List<Sighting?>()
+  for at, byte in root.trim_suffix("/").bytes {
+    if byte != '/' { continue }
+
+    // A user can work in a folder without being allowed to get there from /.
+    folder = system.any_path(root[..at + 1])
+    sightings.push(stamps.sighting_at(folder) catch io.Error { reason: :denied, .. } { none })
+  }
+
+  sightings
+}
+
+// Whether the typed path still leads to this folder, in the same place.
+pub fn Site.still_has(self, top: io.Folder) -> Bool {
+  not @has_moved()
+    and stamps.sighting_at(@typed)?.id == stamps.id_of(top)
+    and root_of(@typed) == @root
+}
+
+// Whether a folder above the store has been replaced or moved, even if it's back by now.
+pub fn Site.has_moved(self) -> Bool {
+  var has_parent_changed = false
+  for at, later in folders_above(@root) {
+    if later?.id != @above[at]?.id { return true }
+    (some(before), some(now)) = (@above[at]?.stamp, later?.stamp) else continue
+
+    // Other work in these folders sets both of their times, but a move sets only the change time.
+    has_same_entries = now.modified == before.modified
+    if has_parent_changed and has_same_entries and now.changed != before.changed { return true }
+    has_parent_changed = not has_same_entries
+  }
+
+  false
+}
