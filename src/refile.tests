@@ -143,6 +143,107 @@ test "a form can block its own home, and another's" with scenarios {
   })
 }
 
+test "a deleted form isn't brought back, and a repository is left alone" with scenarios {
+  plan = """
+    held\t.Trash-1000/files/0042.pdf\tonly in dot folders
+    move\tx/0043.pdf\t43/0043.pdf
+    held\t.git/objects/ab/12cdef\tonly in dot folders
+    remove\tx
+    3 forms
+      0 at home
+      1 to move (1 to recover)
+      2 held
+      1 folder to remove
+
+    """
+  changes = """
+    held\t.Trash-1000/files/0042.pdf\tonly in dot folders
+    moved\tx/0043.pdf\t43/0043.pdf
+    held\t.git/objects/ab/12cdef\tonly in dot folders
+    removed\tx
+    3 forms
+      0 at home
+      1 moved (1 recovered)
+      2 held
+      1 folder removed
+
+    """
+  survey = """
+    misplaced\t.Trash-1000/files/0042.pdf\tlost, the lookup finds no copy
+    misplaced\t.git/objects/ab/12cdef\tlost, the lookup finds no copy
+    misplaced\t.snapshot/x/0043.pdf\tthe lookup finds 43/0043.pdf
+    4 files
+      1 reachable (1 by scheme 1)
+      0 hidden (0 harmless, 0 different, 0 unchecked)
+      3 misplaced (2 lost)
+      0 unrecognized
+
+    """
+  with_tool(() => {
+    write_file("store/.Trash-1000/files/0042.pdf", "a\n")
+    write_file("store/.git/objects/ab/12cdef", "b\n")
+    for path in ["store/.snapshot/x/0043.pdf", "store/x/0043.pdf"] { write_file(path, "c\n") }
+    expect run_command(`refile store {last:2} --prune`)
+      == CommandResult { exit_code: 1, stdout: plan }
+    expect run_command(`refile store {last:2} --prune --apply`)
+      == CommandResult { exit_code: 1, stdout: changes }
+    expect run_command(`survey store {last:2}`) == CommandResult { exit_code: 1, stdout: survey }
+  })
+}
+
+test "dot folders are the first reason for a hold, and their copies count for the others"
+    with scenarios {
+  stdout = """
+    held\tx/0041.pdf\tits copies differ
+    held\t.t/0042.pdf\tonly in dot folders
+    held\t.t/0043.PDF\tonly in dot folders
+    held\tx/0043.pdf\tanother form's name differs only in case
+    moved\tv1.2/0044.pdf\t44/0044.pdf
+    held\tx/.u/7.pdf\tonly in dot folders
+    6 forms
+      0 at home
+      1 moved (1 recovered)
+      5 held
+
+    """
+  with_tool(() => {
+    for name in ["0041.pdf", "0042.pdf", "0043.PDF"] { write_file("store/.t/{name}", "a\n") }
+    for path in ["x/0043.pdf", "x/.u/7.pdf", "v1.2/0044.pdf"] { write_file("store/{path}", "a\n") }
+    for path in ["x/0041.pdf", "x/.u/y/0042.pdf"] { write_file("store/{path}", "b\n") }
+    expect run_command(`refile store {last:2} --apply`) == CommandResult { exit_code: 1, stdout }
+  })
+}
+
+test "a form that's found leaves a dot folder, and the store's own path doesn't count"
+    with scenarios {
+  stdout = """
+    moved\t.old/0042.pdf\t.new/42/0042.pdf
+    moved\tx/0043.pdf\t.new/43/0043.pdf
+    removed\t.old
+    removed\tx
+    3 forms
+      1 at home
+      2 moved (1 recovered)
+      0 held
+      2 folders removed
+
+    """
+  with_tool(() => {
+    write_file(".top/.store/.old/0042.pdf", "a\n")
+    write_file(".top/.store/x/0043.pdf", "b\n")
+    write_file(".top/.store/.new/44/0044.pdf", "c\n")
+    expect run_command(`refile .top/.store .new/{last:2} .old --apply --prune`)
+      == CommandResult { stdout }
+  })
+}
+
+test "a dot that begins a form's own name doesn't hold it" with scenarios {
+  with_tool(() => {
+    for path in ["store/.0042.pdf", "store/x/.0043.pdf"] { write_file(path, "") }
+    expect run_command(`refile store {last:2} --prefix . --apply`).stdout.contains("  2 moved")
+  })
+}
+
 test "a store with no forms needs nothing" with scenarios {
   with_tool(() => {
     write_file("store/Thumbs.db", "")
