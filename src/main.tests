@@ -664,7 +664,8 @@ test "a survey flags just the copies of forms whose names differ only in case" (
     file_details.make_symlink("07-az.Pdf", "store/007-az.Pdf")
 
     // Every folder is searched and all copies are equal, so nothing else needs attention.
-    result = run_command("survey store . 7 07 0007 00/07 {if lists_all { "--all" } else { "" }}")
+    result =
+      run_command("survey store . 7 07 0007 00/07 .old {if lists_all { "--all" } else { "" }}")
     flagged = result.stdout.lines()
       .filter(line => line.ends_with("; another form's name differs only in case"))
       .filter_map(line => line.split('\t').get(1))

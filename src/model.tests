@@ -16,6 +16,7 @@ pub table Folder | prefix: Str {
   two_digits     | "07/"
   four_digits    | "0007/"
   nested         | "00/07/"
+  dotted         | ".old/"
   outside        | "/here/store2/"
 }
 
@@ -24,6 +25,7 @@ pub table Era  | source: Str {
   last_two     | `{last:2}`
   first_four   | `{first:2}/{first:3-4}`
   whole_number | `{number}`
+  dotted       | ".old"
 }
 
 pub table folder_for(era: Era, form: Form) -> Folder? {
@@ -35,6 +37,7 @@ pub table folder_for(era: Era, form: Form) -> Folder? {
   :whole_number | :one_digit                => :one_digit
   :whole_number | :two_digits               => :two_digits
   :whole_number | _                         => :four_digits
+  :dotted       | _                         => :dotted
 }
 
 pub type Eras = List<Era> where 1 <= it.size <= 5
@@ -237,12 +240,14 @@ fn Model.decide(self, form: Form, eras: [Era]) -> Decision? {
     .filter(place => @entries[place] is :scan(_))
     .sorted_by(place => place.path().replace("/", " "))  // A folder's files are listed together.
   found = tried.filter_map(place => place).first()
-  chosen = found else copies[0]
+  in_the_open = copies.filter(place => place.folder != :dotted)
+  chosen = found else in_the_open.first() else copies[0]
   is_linked = @entries.any((place, entry) => {
     place.folder != :outside and entry is :link(_) and @open(place) == chosen
   })
 
   verdict: Verdict = match folder_for(eras[0], form).map(folder => Place { folder, form }) {
+    _ if found is none and in_the_open.is_empty() => :held("only in dot folders")
     none => :held("the number is too short")
     some(_) if found is none and copies.any(other => @entries[other] != @entries[chosen]) =>
       :held("its copies differ")
@@ -275,7 +280,7 @@ pub fn Model.where_links_lead(self) -> List<Place?> {
 
 // Returns the store's real folders, deepest first and then in order.
 pub fn Model.folders(self) -> List<Text> {
-  paths: List<Text> = ["00/07", "00", "0007", "07", "7"]
+  paths: List<Text> = ["00/07", ".old", "00", "0007", "07", "7"]
   paths.filter(path => not @folder_links.any((folder, _) => folder.path() == path))
 }
 

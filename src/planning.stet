@@ -29,6 +29,15 @@ spec fn has_no_file_along(path: Str, files: Map<Text, Kind>) -> Bool {
   }
 }
 
+// Whether a name that has a slash after it begins with a dot.
+spec fn has_dot_folder(path: Str) -> Bool {
+  any start in 0..path.size {
+    path[start] == '.'
+      and (start == 0 or path[start - 1] == '/')
+      and any end in start..path.size { path[end] == '/' }
+  }
+}
+
 // Whether every link was followed, and `targets` has each file that one led to.
 spec fn has_all_targets(targets: Set<Text>, store: Store, answers: Answers) -> Bool {
   every link, kind in store.files {
@@ -106,6 +115,11 @@ pub fn plan_for(store: Store, desk: Desk, edit gaps: List<Gap>) -> Plan {
   claim if gaps.is_empty() { (old gaps).is_empty() }
   claim any answers: Answers {
     every stray in result.strays { stray.is_sound(store, desk, answers) }
+  }
+
+  // A lost form is never taken out of a dot folder.
+  claim every stray in result.strays {
+    if stray.found is none and stray.action is :move(_, _) { not has_dot_folder(stray.chosen) }
   }
 
   claim if gaps.is_empty() {
