@@ -18,6 +18,7 @@
 12. Without `--prune`, a refile leaves every folder that it empties, and says nothing about them.
 13. A form never moves into a new folder whose mode or ACLs differ from its parent's.
 14. A store that's replaced while it's being read or refiled never gets a false exit code 0.
+15. A refile never takes a lost form out of a dot folder.
 
 ## Other rules
 - A scheme can use fixed text and runs of digits from either end of the number, but no arithmetic.

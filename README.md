@@ -85,7 +85,7 @@ moved	77/10/0077145-w4.pdf	45/0077145-w4.pdf
   1 moved (1 recovered)
   0 held
 ```
-One copy moves: the one that the lookup finds, or for a lost form the first that a survey lists. Other copies stay, as do emptied folders unless you give `--prune`. A moved file keeps its name, bytes, owner, mode and modification time.
+One copy moves: the one that the lookup finds, or for a lost form the first that a survey lists that's below no *dot folder*. That's a folder inside the store whose name begins with a dot, such as .Trash-1000 or .git. **Other folders, such as an inbox, aren't spared:** any file in them whose name has a member number is a form, so read the plan. Other copies stay, as do emptied folders unless you give `--prune`. A moved file keeps its name, bytes, owner, mode and modification time.
 
 A new folder gets its parent's whole mode and both of its POSIX ACLs, if the disk has those. Otherwise the move fails, and that folder isn't left behind. It also gets its parent's owner and group where that's allowed, so refile as root or as the desk's user. Under a set-group-ID folder that has ACLs, it may take root or a member of the folder's group. Other kinds of ACL, such as NFSv4's, aren't copied or checked.
 
@@ -93,9 +93,10 @@ A form is `held` instead, for the first of these reasons that applies.
 
 | Reason | Meaning |
 |-|-|
+| only in dot folders | It's lost, and every copy is below a dot folder. The first is named. |
 | another form's name differs only in case | Settle which name is right first. |
 | the number is too short | The first scheme has no folder for it. |
-| its copies differ | It's lost, and its copies' bytes aren't all equal. |
+| its copies differ | It's lost, and its copies' bytes aren't all equal. Those in dot folders count. |
 | a link leads here | A symbolic link in the store resolves to the chosen copy. |
 | HOME is blocked | Something is there, or something on the way isn't a real folder. A link isn't one. |
 

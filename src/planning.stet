@@ -10,7 +10,14 @@ import ./twins
 // The copies are in the order that a survey lists them.
 data Form { name: Text, number: MemberNumber, copies: List<Text> }
 
-pub type Hold = has_twin | too_short | copies_differ | linked | blocked(home: Text)
+pub type Hold =
+  | only_in_dot_folders
+  | has_twin
+  | too_short
+  | copies_differ
+  | linked
+  | blocked(home: Text)
+
 pub type Action = move(home: Text, sighting: Sighting) | hold(Hold)
 
 // A form that isn't at home. It's lost if `found` is none.
@@ -150,7 +157,7 @@ pub fn plan_for(store: Store, desk: Desk, edit gaps: List<Gap>) -> Plan {
     prove every stray in strays { stray.is_sound(store, desk, answers) }
     if found?.scheme == 0 { continue }
 
-    chosen = found?.path else form.copies[0]
+    chosen = found?.path else form.copy_to_recover()
     action = action_for(store, desk, obstacles, form, found, chosen, edit compared) catch e {
       gaps.push(:unreadable(e))
       continue
@@ -186,6 +193,27 @@ fn forms_in(files: Map<Text, Kind>, naming: Naming) -> Map<Text, Form> {
   }
 
   forms
+}
+
+// This is in a dot folder only if they all are.
+fn Form.copy_to_recover(self) -> Str {
+  claim @copies.has(result)
+  claim if has_dot_folder(result) {
+    every path in @copies { has_dot_folder(path) }
+  }
+
+  @copies.first_where(path => not is_in_dot_folder(path)) else @copies[0]
+}
+
+fn is_in_dot_folder(path: Str) -> Bool {
+  claim result == has_dot_folder(path)
+
+  folder = names.parent_folder(path)
+  for at, byte in folder.bytes {
+    if byte == '.' and (at == 0 or folder[at - 1] == '/') { return true }
+  }
+
+  false
 }
 
 fn link_targets(store: Store, edit answers: Answers, edit gaps: List<Gap>) -> Set<Text> {
@@ -238,9 +266,10 @@ fn action_for(
       and not obstacles.link_targets.has(chosen)
       and not obstacles.folders.has(home)
       and has_no_file_along(home, store.files)
-      and if found is none { were_found_equal(form.copies) }
+      and if found is none { were_found_equal(form.copies) and not has_dot_folder(chosen) }
   }
 
+  if found is none and is_in_dot_folder(chosen) { return :hold(:only_in_dot_folders) }
   if obstacles.twin_paths.has(form.copies[0]) { return :hold(:has_twin) }
   home = desk.schemes[0].path_for(form.number, form.name) else return :hold(:too_short)
   if found is none and not are_all_equal(store, form.copies, edit compared) {

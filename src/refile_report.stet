@@ -40,6 +40,7 @@ pub fn moved_line(stray: Stray, home: Str) -> Text { line("moved", stray, escape
 
 pub fn held_line(stray: Stray, hold: Hold) -> Text {
   line("held", stray, match hold {
+    :only_in_dot_folders => "only in dot folders"
     :has_twin => "another form's name differs only in case"
     :too_short => "the number is too short"
     :copies_differ => "its copies differ"
