@@ -51,6 +51,9 @@ fn write_store_and_backup() {
   file_details.make_symlink("a/b/s", "store")
 }
 
+const backups_form_is_lost =
+  "buckets: x/0043.pdf isn't at home, since the store changed during the run\n"
+
 type Restore = the_store | its_parent | further_up | the_link | parent_and_back | further_and_back
 
 fn Restore.happen(self) {
@@ -151,5 +154,17 @@ test "a refile is incomplete if a folder above the store is replaced during its 
     expect result.exit_code == 3
     expect result.stdout.ends_with("\nINCOMPLETE: 1 place couldn't be examined\n")
     expect result.stderr.ends_with("buckets: /here/a/b/s changed during the run\n")
+  })
+}
+
+test "a pruning refile isn't clean if the link that names the store is moved to a copy"
+    with scenarios {
+  with_tool(() => {
+    result = refile_around(
+      `refile store {last:2} --apply --prune`,
+      "x/0044.pdf",
+      () => Restore.the_link.happen(),
+    )
+    expect result.exit_code == 1 and result.stderr == backups_form_is_lost
   })
 }
