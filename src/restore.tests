@@ -42,12 +42,13 @@ test "a copy isn't called harmless on the word of a backup that has taken its pl
 }
 
 // The store is a/b/s, and `store` is a link to it. Its backup has a lost form.
-fn write_store_and_backup() {
+fn write_store_and_backup(other_files: [Text]) {
   clear(["a", "backup", "aside", "store"])
   for path in ["a/b/s/42/0042.pdf", "a/b/s/old/0042.pdf", "backup/b/s/x/0043.pdf"] {
     write_file(path, "signed")
   }
 
+  for path in other_files { write_file("a/b/s/{path}", "") }
   file_details.make_symlink("a/b/s", "store")
 }
 
@@ -80,11 +81,19 @@ fn add_and_remove_file_in(folder: Path) {
   io.remove("{folder}/note")
 }
 
-fn run_on_store(command: Str, change: concurrent fn() fails io.Error) -> List<CommandResult> {
-  run_during(command, write_store_and_backup, () => {
-    _ = tasks.sleep(10ms)  // The disk's clock has to tick.
-    change()
-  })
+fn run_on_store(
+  command: Str,
+  change: concurrent fn() fails io.Error,
+  other_files: [Text] = [],
+) -> List<CommandResult> {
+  run_during(
+    command,
+    () => write_store_and_backup(other_files),
+    () => {
+      _ = tasks.sleep(10ms)  // The disk's clock has to tick.
+      change()
+    },
+  )
 }
 
 test "however the store is replaced while it's being read, the run is incomplete" with scenarios {
@@ -126,8 +135,7 @@ fn refile_around(
   var operation = 0
   loop {
     operation += 1
-    write_store_and_backup()
-    for path in ["old/0041.pdf", other] { write_file("a/b/s/{path}", "") }
+    write_store_and_backup(["old/0041.pdf", other])
     (result, some(has_meddled)) = sim.pause_at_file_operation(
       operation,
       1m,
@@ -166,5 +174,51 @@ test "a pruning refile isn't clean if the link that names the store is moved to 
       () => Restore.the_link.happen(),
     )
     expect result.exit_code == 1 and result.stderr == backups_form_is_lost
+  })
+}
+
+// Each of these leads to the store. The last two go through y, which --prune removes.
+const ways_in: List<Text> = ["store", "/here/store/", "store/y/..", "into_y/.."]
+
+test "however the store is named, a refile judges the one that has taken its place" with scenarios {
+  command = "refile {each(ways_in)} \{last:2} --apply {each("", "--prune")}"
+  restore: Restore = each(:the_store, :the_link)
+  with_tool(() => {
+    file_details.make_symlink("store/y", "into_y")
+    expect refile_around(command, "y/0044.pdf", () => {}).exit_code == 0
+    result = refile_around(command, "y/0044.pdf", () => restore.happen())
+    expect result.exit_code == 1 and result.stderr == backups_form_is_lost
+  })
+}
+
+test "a refile fails if the store's path leads nowhere after its moves" with scenarios {
+  command = "refile store \{last:2} --apply {each("", "--prune")}"
+  with_tool(() => {
+    gone = refile_around(command, "y/0044.pdf", () => io.remove("store"))
+    expect gone.exit_code == 2 and gone.stderr == "buckets: \"store\": no such file or folder\n"
+
+    looping = refile_around(command, "y/0044.pdf", () => {
+      io.remove("store")
+      file_details.make_symlink("store", "store")
+    })
+
+    expect looping.exit_code == 2
+  })
+}
+
+test "whenever the store is replaced, up to the end of the second look, a refile isn't clean"
+    with scenarios {
+  set_time_limit(120s)
+  command = "refile {each("store", "store/y/.. --prune")} \{last:2} --apply"
+  restore: Restore = each(:the_store, :its_parent, :the_link)
+  with_tool(() => {
+    probes = run_on_store(command, () => add_and_remove_file_in("a/b/s"), ["y/0044.pdf"])
+    last = probes.find_last_where(probe => probe.exit_code == 3) else panic("none was noticed")
+    results = run_on_store(command, () => restore.happen(), ["y/0044.pdf"])
+
+    // If it's replaced before the scan, the backup is the one that's refiled.
+    for result in results[..=last] {
+      expect result.exit_code != 0 or result.stdout.starts_with("moved\tx/0043.pdf")
+    }
   })
 }

@@ -151,6 +151,18 @@ expect_text out '  26 folders removed'
 [ "$(cd desk && echo */ */*)" = 'inbox/ link/ way/ inbox/empty link/empty' ]
 rm -r desk
 
+# A refile of the working folder waits for its reader while a backup takes that folder's place.
+mkdir -p desk/old backup/x
+(cd desk/old && seq -f '%0100.0f.pdf' 1000 | xargs touch)
+touch backup/x/0042.pdf
+mkfifo pipe
+(cd desk && exec "$PROGRAM" refile . new --apply) > pipe 2> busy.err &
+refile=$!
+{ read -r _; mv desk aside; mv backup desk; cat > /dev/null; } < pipe
+expect_exit 1 wait "$refile"
+expect_text busy.err "x/0042.pdf isn't at home"
+rm -r desk aside
+
 expect_exit 2 "$PROGRAM" survey missing old
 expect_text err 'no such file or folder'
 
