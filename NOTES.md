@@ -50,6 +50,7 @@
 - A folder that was made for a move stays, even if the move then fails, as when the next folder down can't be made.
 - A refile syncs its moves to the disk before its summary. If that fails, standard error says why, and it exits with 3.
 - Before `refile --apply` exits with 0, it looks over the store again. If a form is away from home by then, standard error names it, and it exits with 1. If that look is incomplete, the INCOMPLETE line follows the summary, and it exits with 3.
+- That look is of whatever the typed path leads to by then, starting from where the working folder was when the run began. If nothing is there, the refile exits with 2.
 - With `--apply`, the moves that were really made decide which folders are emptied. So a folder goes if the only move into it failed, and stays, with no line, if another program took away something that it held.
 - An emptied folder that another program removes first gets no line and isn't counted, and the folders above it stay. One that's changed or replaced after this run last took something out of it is `kept`, if it's empty.
 - Folders are removed only after the moves have been synced. If that sync fails, they're `kept`. The removals are synced too. If that fails, standard error says why, but the exit code stays the same.

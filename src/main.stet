@@ -336,9 +336,9 @@ fn remove_folders(edit mover: Mover, emptied: [Text], linked: Set<Text>) -> Int 
   removed
 }
 
-// The desk may have filed a form away from home during the moves, and an old scheme may be retired
-// on this run's word.
-fn look_again(folder: Path, desk: Desk) -> Outcome {
+// During the moves, the desk may have filed a form away from home, or the store may have been
+// replaced. An old scheme may be retired on this run's word.
+fn look_again(site: Site, desk: Desk) -> Outcome {
   claim if succeeds and result == :clean {
     store.walk_saw_everything()
       and store_stood_still()
@@ -348,9 +348,14 @@ fn look_again(folder: Path, desk: Desk) -> Outcome {
   }
 
   var gaps = List<Gap>()
+  folder = site.locate()
   scanned = store.scan(folder, edit gaps)
   strays = planning.plan_for(scanned, desk, edit gaps).strays
   scanned.check_folders(edit gaps)
+  if gaps.is_empty() and site.locate().display() != folder.display() {
+    gaps.push(:changed(site.root))
+  }
+
   for stray in strays {
     io.print_error("buckets: {refile_report.warning_for(stray)}")
   }
@@ -415,11 +420,9 @@ fn run(options: Options) -> Outcome {
       desk = Desk { naming, schemes: parse_schemes(sources) }
       if not refile_options.apply { return run_refile(folder.path(), desk, refile_options) }
 
-      // The typed path may go through a folder that's about to be removed.
-      lasting = if refile_options.prune { store.direct_path(folder.path()) } else { folder.path() }
       site = Site(folder.path())
       var outcome = run_refile(folder.path(), desk, refile_options)
-      if outcome == :clean { outcome = look_again(lasting, desk) }
+      if outcome == :clean { outcome = look_again(site, desk) }
       if outcome == :incomplete or not site.has_moved() { return outcome }
       conclude([:changed(site.root)], true)
     }

@@ -288,10 +288,11 @@ test "the store's path may go through a folder that's removed, but the top stays
 
 test "a store that can't be opened is reported as it is without --prune" with scenarios {
   command = "refile {each("missing", "store/0042.pdf", "store/0042.pdf/x", "store/locked")} ."
+  option = each("", "--apply")
   with_tool(() => {
     write_store(["0042.pdf", "locked/"])
     file_details.chmod("store/locked", 0)
-    result = run_command("{command} --prune")
+    result = run_command("{command} --prune {option}")
     expect result.exit_code == 2 and result == run_command(command)
   })
 }

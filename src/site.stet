@@ -1,18 +1,30 @@
 // Notices whether the store is still where it was. Its own stamp doesn't show that a folder above
 // it has been replaced, or that a link on the way now leads elsewhere.
+import file_details
 import io
 import system
+import ./names
 import ./stamps { Sighting }
+
+const max_links = 40  // Linux follows no more than this in one path.
 
 pub type Site {
   typed: Path,
+  way_in: Text,             // the typed path, made absolute but with its links
   pub readonly root: Text,  // absolute, with no links, and ending in a slash
   above: List<Sighting?>,   // from / down to the store's parent
 }
 
 pub fn Site.new(typed: Path) -> Site {
   root = root_of(typed)
-  Site { typed, root, above: folders_above(root) }
+  Site { typed, way_in: absolute(typed.display()) else root, root, above: folders_above(root) }
+}
+
+// Returns none if the path starts from a working folder that has been removed.
+fn absolute(path: Str) -> Text? {
+  if path.starts_with("/") { return path }
+  start = io.real_path(".") catch io.Error { reason: :missing, .. } { return none }
+  "{start}/{path}"
 }
 
 fn root_of(typed: Path) -> Text { "{io.real_path(typed).trim_suffix("/")}/" }
@@ -51,4 +63,50 @@ pub fn Site.has_moved(self) -> Bool {
   }
 
   false
+}
+
+// Returns the absolute path of the folder that the user would now take for the store. The system
+// can't say: the working folder may have moved away with the old store, and the typed path may go
+// through a folder that has been pruned, as store/old/.. does.
+pub fn Site.locate(self) -> Path {
+  {
+    text = resolve("", @way_in, link_text_at) else fail io.error(@typed, :invalid)
+    found = system.any_path("{text}/")
+    if not io.exists(found) { fail io.error(@typed, :missing) }
+    found
+  } catch e {
+    // The typed path is the only way in for a user who can't get there from /.
+    if e.reason == :denied { return @typed }
+    fail io.error(@typed, e.reason)
+  }
+}
+
+// Follows a path from an absolute one, a name at a time, and returns none if its links loop. Unlike
+// the system, it goes on past a missing name. `text_at` is asked about each place on the way.
+pub fn resolve<E>(start: Str, path: Str, text_at: fn(Str) -> Text? fails E) -> Text? {
+  var here: Text = start, links_followed = 0
+  var names_left = List<Text>()  // The next one is last.
+  for part in reverse path.split('/').list() { names_left.push(part) }
+  while names_left.pop() is some(name) {
+    if name is "" | "." { continue }
+    next: Text = if name == ".." { names.parent_folder(here) } else { "{here}/{name}" }
+    if text_at(next) is some(text) {
+      links_followed += 1
+      if links_followed > max_links { return none }
+      if text.starts_with("/") { here = "" }
+      for part in reverse text.split('/').list() { names_left.push(part) }
+    } else {
+      here = next
+    }
+  }
+
+  here
+}
+
+// Returns none unless there's a link at this absolute path, where / is "".
+pub fn link_text_at(path: Str) -> Text? {
+  if path.is_empty() { return none }
+  place = system.any_path(path)
+  if file_details.metadata(place, follow: false)?.kind != :link { return none }
+  system.decode_file_name(file_details.link_target(place))
 }

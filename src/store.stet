@@ -10,7 +10,6 @@ import ./site { Site }
 import ./stamps { Sighting, Stamp }
 
 const max_path_bytes = 4095  // This is Linux's PATH_MAX, less the zero that ends a path.
-const max_links = 40         // Linux follows no more than this in one path.
 
 // A broken link leads nowhere, or loops. A special file is a pipe, a socket or a device.
 pub type Kind = regular | link | broken_link | special
@@ -79,9 +78,6 @@ pub fn scan(top: Path, edit gaps: List<Gap>) -> Store {
   store.top = folder
   store
 }
-
-// Returns a path to the store that goes through none of the folders in it, as store/old/.. does.
-pub fn direct_path(top: Path) -> Path { system.any_path(io.real_path(top)) }
 
 fn failure_to_look_up(entry: file_trees.WalkEntry) -> system.FsError? {
   _ = file_trees.metadata_of(entry) catch e { return e.reason }
@@ -190,24 +186,15 @@ pub fn Store.linked_folders(self, edit gaps: List<Gap>) -> Set<Text> {
   folders
 }
 
-// Follows a link one name at a time, as the system does, and adds the store's folders on its way.
+// Adds the store's folders that are on this link's way.
 fn Store.trace_link(self, link: Str, edit folders: Set<Text>) {
-  var here: Text = names.parent_folder(@absolute(link)), links_followed = 0
-  var names_left: List<Text> = [names.file_name(link)]  // The next one is last.
-  while names_left.pop() is some(name) {
-    if name is "" | "." { continue }
-    next: Text = if name == ".." { names.parent_folder(here) } else { "{here}/{name}" }
-    if @link_text_at(next) is some(text) {
-      // The scan got to the end of this link, so a loop is new.
-      links_followed += 1
-      if links_followed > max_links { fail @error(link, :changed) }
-      if text.starts_with("/") { here = "" }
-      for part in reverse text.split('/').list() { names_left.push(part) }
-    } else {
-      if next.strip_prefix(@site.root) is some(path) and not @files.has(path) { folders.add(path) }
-      here = next
-    }
-  }
+  end = site.resolve(names.parent_folder(@absolute(link)), names.file_name(link), place => {
+    if place.strip_prefix(@site.root) is some(path) and not @files.has(path) { folders.add(path) }
+    @link_text_at(place)
+  })
+
+  // The scan got to the end of this link, so a loop is new.
+  if end is none { fail @error(link, :changed) }
 }
 
 // Returns none unless there's a link at this absolute path, which has no link on the way.
@@ -220,9 +207,7 @@ fn Store.link_text_at(self, absolute: Str) -> Text? {
     return system.decode_file_name(text)
   }
 
-  outside = @system_path(absolute)
-  if file_details.metadata(outside, follow: false)?.kind != :link { return none }
-  system.decode_file_name(file_details.link_target(outside))
+  site.link_text_at(absolute)
 }
 
 // Looks at a regular file that the walk listed, and fails if it has gone.
