@@ -52,6 +52,48 @@ test "harmless copies leave a store clean, if the naming options fit it" with sc
   })
 }
 
+test "a survey says how long a number is, if only that is wrong" with scenarios {
+  stdout = """
+    unrecognized\t45/12345.pdf\tits number has 5 digits
+    unrecognized\t7.pdf\tits number has 1 digit
+    unrecognized\tThumbs.db\tno member number in its name
+    4 files
+      1 reachable (1 by scheme 1)
+      0 hidden (0 harmless, 0 different, 0 unchecked)
+      0 misplaced (0 lost)
+      3 unrecognized
+
+    """
+  with_tool(() => {
+    for path in ["store/45/12345.pdf", "store/45/0012345.pdf"] { write_file(path, "a\n") }
+    write_file("store/7.pdf", "b\n")
+    write_file("store/Thumbs.db", "")
+    expect run_command(`survey store {last:2} --digits 7`) == CommandResult { exit_code: 1, stdout }
+  })
+}
+
+test "digits are a number only if they follow the prefix" with scenarios {
+  stdout = """
+    unrecognized\t42/042.pdf\tno member number in its name
+    unrecognized\t42/M.pdf\tno member number in its name
+    unrecognized\t42/M00042-w4.pdf\tits number has 5 digits
+    4 files
+      1 reachable (1 by scheme 1)
+      0 hidden (0 harmless, 0 different, 0 unchecked)
+      0 misplaced (0 lost)
+      3 unrecognized
+
+    """
+  with_tool(() => {
+    for name in ["042.pdf", "M.pdf", "M00042-w4.pdf", "M0042.pdf"] {
+      write_file("store/42/{name}", "a\n")
+    }
+
+    expect run_command(`survey store {last:2} --prefix M --digits 4 --digits 6`)
+      == CommandResult { exit_code: 1, stdout }
+  })
+}
+
 test "a folder that can be searched but not read still hides later copies" with scenarios {
   with_tool(() => {
     for path in ["store/42/0042.pdf", "store/0042.pdf"] { write_file(path, "") }

@@ -332,6 +332,19 @@ test "there's no plan if something that it needs can't be read" with scenarios {
   })
 }
 
+test "a form that's found outside the store isn't called unreadable" with scenarios {
+  with_tool(() => {
+    for path in ["store/01/70001.pdf", "outside/70001.pdf"] { write_file(path, "") }
+    file_details.make_symlink("../outside", "store/m70001")
+    expect run_command("refile store \{first:2} m\{number} {each("", "--apply")}")
+      == CommandResult {
+        exit_code: 3,
+        stdout: "INCOMPLETE: 1 place couldn't be examined\n",
+        stderr: "buckets: didn't survey m70001, a link out of the store to /here/outside\n",
+      }
+  })
+}
+
 test "a plan doesn't need the bytes of a form that's found, has one copy or is held anyway"
     with scenarios {
   with_tool(() => {
