@@ -94,6 +94,31 @@ test "digits are a number only if they follow the prefix" with scenarios {
   })
 }
 
+test "the reason for not recognizing a name is true of it" with scenarios {
+  prefix = each("", "M", "1-")
+  with_tool(() => {
+    var expected = List<Text>()
+    for count in 0..=9 {
+      for ending in ["x", "-2019.pdf"] {
+        name = "{prefix}{"0".repeat(count)}{ending}"
+        write_file("store/{name}", "")
+        reason = match count {
+          0 => "no member number in its name"
+          1 => "its number has 1 digit"
+          4 | 7 => continue
+          else => "its number has {count} digits"
+        }
+
+        expected.push("unrecognized\t{name}\t{reason}")
+      }
+    }
+
+    option = if prefix.is_empty() { "" } else { "--prefix {prefix}" }
+    lines = run_command("survey store . --digits 4 --digits 7 {option}").stdout.lines()
+    expect lines.filter(line => line.has('\t')).join("\n") == expected.sorted().join("\n")
+  })
+}
+
 test "a folder that can be searched but not read still hides later copies" with scenarios {
   with_tool(() => {
     for path in ["store/42/0042.pdf", "store/0042.pdf"] { write_file(path, "") }

@@ -724,6 +724,14 @@ test "a store is refiled rightly, wherever a link in it leads" with scenarios {
   check_refile(Model(scans, [oddity]), [:last_two, :first_four])
 }
 
+test "a refile names just what a trial does, whichever folder leads out of the store"
+    with scenarios {
+  places = model.all_places().filter(place => place.folder is :top | :outside)
+  scans = places.map(place => Scan { place, is_signed: true })
+  link: model.Oddity = :link_to_folder(each(model.Folder.all), :outside)
+  check_refile(Model(scans, [link]), [each(Era.all), each(Era.all)])
+}
+
 const apply_nested = `refile store {last:2}/{first:2} old . --apply`
 
 // It has a found form that hides a draft, a lost one, and one that a link holds.
