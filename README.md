@@ -14,7 +14,7 @@ A scheme is a folder's path, with a field in braces wherever digits go.
 | `m{number}` | m0012345 |
 | `.` | the top of the store |
 
-A form's name begins with its member's number, as in 0012345-w4.pdf, and files with the same name are copies of one form. For names like M0012345.pdf, give any command `--prefix M`. With `--digits 7`, which can be repeated, numbers of other lengths aren't recognized. That catches names that have lost their zeros.
+A form's name begins with its member's number, as in 0012345-w4.pdf, and files with the same name are copies of one form. For names like M0012345.pdf, give any command `--prefix M`. With `--digits 7`, which can be repeated, numbers of other lengths aren't recognized, and a survey says how many digits they have. That catches names that have lost their zeros.
 
 ## Surveying a store
 Give the schemes in the order that the desk's software tries them.

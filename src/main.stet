@@ -136,7 +136,7 @@ fn run_survey(folder: Path, desk: Desk, options: SurveyOptions) -> Outcome {
     for finding in findings {
       has_twin = twin_paths.has(finding.path)
       if options.all or has_twin or not finding.is_sure or finding.class is not :reachable(_) {
-        add(survey_report.line_for(finding, has_twin))
+        add(survey_report.line_for(finding, has_twin, desk.naming))
       }
     }
 

@@ -33,9 +33,14 @@ pub fn Naming.number_in(self, name: Str) -> MemberNumber? {
     }
   }
 
+  number = try @digits_in(name)
+  if @digit_counts.is_empty() or @digit_counts.has(number.size) { number } else { none }
+}
+
+// Returns the number that the name would have if any length were allowed.
+pub fn Naming.digits_in(self, name: Str) -> MemberNumber? {
   rest = try name.strip_prefix(@prefix)
   count = rest.bytes.find_where(byte => not byte.is_digit()) else rest.size
-  if not @digit_counts.is_empty() and not @digit_counts.has(count) { return none }
   MemberNumber.of(rest[..count])
 }
 

@@ -3,7 +3,7 @@ import system
 import ./lookup { Found }
 import ./names { MemberNumber, Naming }
 import ./stamps { Sighting }
-import ./store { Answers, Gap, Kind, Store, keeps_answers }
+import ./store { Answers, Gap, Kind, Store, is_outside, keeps_answers }
 import ./survey { Desk }
 import ./twins
 
@@ -158,6 +158,12 @@ pub fn plan_for(store: Store, desk: Desk, edit gaps: List<Gap>) -> Plan {
     if found?.scheme == 0 { continue }
 
     chosen = found?.path else form.copy_to_recover()
+    if is_outside(chosen) {
+      // The scan has named the link that leads there, unless that led elsewhere then.
+      if gaps.is_empty() { gaps.push(:changed(store.site.root)) }
+      continue
+    }
+
     action = action_for(store, desk, obstacles, form, found, chosen, edit compared) catch e {
       gaps.push(:unreadable(e))
       continue

@@ -23,7 +23,7 @@ pub type Gap =
 
 // Paths here are relative to the store, apart from those outside it, which are absolute.
 pub type Store {
-  site: Site,
+  pub readonly site: Site,
   top: io.Folder,  // reaches paths that are too long for the system
   pub readonly files: Map<Text, Kind> = Map(),  // everything but the folders
   pub readonly aliased: Set<Text> = Set(),  // files that a link with another name leads to

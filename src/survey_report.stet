@@ -1,13 +1,14 @@
 // Words a survey's findings, and adds them up.
 import ./escaping { escape }
+import ./names { Naming }
 import ./store { Gap }
 import ./survey { Class, Finding }
 
 // The class, the path and the reason, with tabs between them.
-pub fn line_for(finding: Finding, has_twin: Bool) -> Text {
+pub fn line_for(finding: Finding, has_twin: Bool, naming: Naming) -> Text {
   doubt = if finding.is_sure { "" } else { "unsure: " }
   twin = if has_twin { "; another form's name differs only in case" } else { "" }
-  "{name_of(finding.class)}\t{escape(finding.path)}\t{doubt}{reason_for(finding.class)}{twin}\n"
+  "{name_of(finding.class)}\t{escape(finding.path)}\t{doubt}{reason_for(finding, naming)}{twin}\n"
 }
 
 table name_of(class: Class) -> Str {
@@ -17,8 +18,8 @@ table name_of(class: Class) -> Str {
   :unrecognized(_) => "unrecognized"
 }
 
-fn reason_for(class: Class) -> Text {
-  match class {
+fn reason_for(finding: Finding, naming: Naming) -> Text {
+  match finding.class {
     :reachable(scheme) => "found by scheme {scheme + 1}"
     :hidden(first, :harmless) => "harmless, same bytes as {escape(first)}"
     :hidden(first, :linked) =>
@@ -27,7 +28,10 @@ fn reason_for(class: Class) -> Text {
     :hidden(first, :unchecked) => "not compared with {escape(first)}"
     :misplaced(some(first)) => "the lookup finds {escape(first)}"
     :misplaced(none) => "lost, the lookup finds no copy"
-    :unrecognized(:regular) => "no member number in its name"
+    :unrecognized(:regular) => match naming.digits_in(names.file_name(finding.path)) {
+      some(digits) => "its number has {digits.size.with_noun("digit", "digits")}"
+      none => "no member number in its name"
+    }
     :unrecognized(:link) => "a symbolic link"
     :unrecognized(:broken_link) => "a symbolic link that leads nowhere"
     :unrecognized(:special) => "a pipe, a socket or a device"
