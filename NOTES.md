@@ -1,7 +1,7 @@
 # Notes
 
 ## Open questions
-- Should `--prune` remove an emptied folder that a link in the store leads to or through? The ticket says to remove each emptied folder, but that would break rule 9. So it's `kept`, in the plan too, until the link is removed by hand.
+None.
 
 ## Rules that must always hold
 1. Every file is classed as exactly one of reachable, hidden, misplaced or unrecognized.
