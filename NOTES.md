@@ -46,7 +46,7 @@ None.
 - A refile's plan reads only what it needs. The lookup stops at its first file. A lost form's copies are compared only if no earlier reason holds it, each with the first, until one differs. One that's been compared and is written before the plan ends makes the run incomplete.
 - A copy has changed since the plan if it's another file, or its size, modification time or change time has moved, as after a chmod. A refile's own move of another of its hard links doesn't count.
 - A form's lookup has changed if it stops at another scheme or another file, or finds a form that was lost. A copy that comes or goes further down the order doesn't count.
-- A new folder is made as `.refile-NAME`, and renamed to NAME once it has its mode, ACLs and owner. A kill can leave that empty folder behind, and a rerun uses it. If it holds anything, the move fails.
+- A new folder is made as `.refile-NAME`, and renamed to NAME once it has its mode, ACLs and owner. A kill can leave that empty folder behind, and a rerun uses it. If it holds anything, the move fails. So it does if that folder can't be given its parent's mode and ACLs, but then the next move starts afresh.
 - A folder that was made for a move stays, even if the move then fails, as when the next folder down can't be made.
 - A refile syncs its moves to the disk before its summary. If that fails, standard error says why, and it exits with 3.
 - Before `refile --apply` exits with 0, it looks over the store again. If a form is away from home by then, standard error names it, and it exits with 1. If that look is incomplete, the INCOMPLETE line follows the summary, and it exits with 3.
@@ -56,4 +56,4 @@ None.
 - Folders are removed only after the moves have been synced. If that sync fails, they're `kept`. The removals are synced too. If that fails, standard error says why, but the exit code stays the same.
 - With `--prune`, a plan also reads the text of every link, and is incomplete if it can't.
 - An emptied folder is removed even if it's the working folder, or the store's path was typed through it.
-- Rules 9, 10 and 11 can't cover all that another program does during a refile. README.md gives those limits, under "Refiling while the desk is at work".
+- Rules 9, 10, 11, 13 and 14 can't cover all that another program does during a refile. README.md gives those limits, under "Refiling while the desk is at work".

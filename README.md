@@ -155,7 +155,7 @@ Folders are listed deepest first. One that still holds something, as after a fai
 ### Refiling while the desk is at work
 A refile takes no lock, so an idle store is safest. Otherwise, mind these limits, and those under [Removing copies](#removing-copies).
 - **A lookup that overlaps a move can miss the form,** or get a copy from a later scheme, if it tries the home just before the move and the old place just after. A program that saves to a path that it found earlier will make a hidden copy there, which a refile doesn't report.
-- **Each move is checked just before it's made, but not in the same step.** A change to the copy or the lookup in between is missed. A file that arrives at the home is still never overwritten, except on a disk that has neither hard links nor a rename that refuses to replace. On one that has only the first, such as NFS, a move is a link and then a removal. There a kill can leave both names, and a file that's saved at the old one in between is lost.
+- **Each move is checked just before it's made, but not in the same step.** A change to the copy or the lookup in between is missed, as is one to a folder's mode or ACLs once the new folder has been made. A file that arrives at the home is still never overwritten, except on a disk that has neither hard links nor a rename that refuses to replace. On one that has only the first, such as NFS, a move is a link and then a removal. There a kill can leave both names, and a file that's saved at the old one in between is lost.
 - **A link that's made after the plan can be broken by a move,** unless it changes that form's lookup. So can any link outside the store. A lost form's other copies aren't compared again after the plan.
 - **`--prune` checks each folder just before it removes it, but not in the same step.** It never removes one that holds anything. But an empty folder that takes an emptied one's place can go instead, if it comes in between, or just as the last entry is taken out. A program that's about to save in an emptied folder may find it gone, and a link to one is broken if it's made after the plan or is outside the store.
 - **A folder that changes during the plan stops the refile,** so a busy store may take several tries. Before it exits with 0, it looks over the store again, and exits with 1 if a form is away from home by then, or with 3 if that look is incomplete. That look is of whatever the store's path leads to by then, such as a restored backup. It can't speak for forms that are filed later, or a later restore.

@@ -74,7 +74,7 @@ pub fn scan(top: Path, edit gaps: List<Gap>) -> Store {
     :enter
   })
 
-  // The walk has finished with its handle, and the store may have been replaced between the opens.
+  // Keep the folder that was walked, since the store may have been replaced between the two opens.
   store.top = folder
   store
 }
@@ -203,7 +203,6 @@ fn Store.link_text_at(self, absolute: Str) -> Text? {
   if absolute.strip_prefix(@site.root) is some(path) {
     if @files.get(path) != :link { return none }
     text = file_details.link_target_in(@top, path) catch e { fail @error(path, e.reason) }
-
     return system.decode_file_name(text)
   }
 
