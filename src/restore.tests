@@ -154,6 +154,7 @@ fn refile_around(
 
 test "a refile is incomplete if a folder above the store is replaced during its moves"
     with scenarios {
+  set_time_limit(120s)
   command = "refile {each("store", "a/b/s")} \{last:2} old --apply {each("", "--prune")}"
   other = each("Thumbs.db", "old/7.pdf", "x/0044.pdf")  // It's ignored, held or moved.
   restore: Restore = each(:its_parent, :further_up, :parent_and_back)
