@@ -52,6 +52,34 @@ test "harmless copies leave a store clean, if the naming options fit it" with sc
   })
 }
 
+test "a survey keeps each number's zeros in every scheme" with scenarios {
+  stdout = """
+    reachable\t004/0042-a\\x5cb.pdf\tfound by scheme 1
+    hidden\t042/0042-a\\x5cb.pdf\tharmless, same bytes as 004/0042-a\\x5cb.pdf
+    reachable\t042/042.pdf\tfound by scheme 1
+    misplaced\t042/42.pdf\tthe lookup finds m42/42.pdf
+    hidden\tm042/042.pdf\tdiffers from 042/042.pdf
+    misplaced\tm42/0042.pdf\tlost, the lookup finds no copy
+    reachable\tm42/42.pdf\tfound by scheme 2
+    7 files
+      3 reachable (2 by scheme 1, 1 by scheme 2, 0 by scheme 3)
+      2 hidden (1 harmless, 1 different, 0 unchecked)
+      2 misplaced (1 lost)
+      0 unrecognized
+
+    """
+  with_tool(() => {
+    for path in ["042/042.pdf", "042/42.pdf", "m42/0042.pdf", "m42/42.pdf"] {
+      write_file("store/{path}", "a\n")
+    }
+
+    write_file("store/m042/042.pdf", "a")
+    for folder in ["004", "042"] { write_file("store/{folder}/0042-a\\b.pdf", "") }
+    expect run_command(`survey store {first:3} m{number} {last:3} --all`)
+      == CommandResult { exit_code: 1, stdout }
+  })
+}
+
 test "a survey says how long a number is, if only that is wrong" with scenarios {
   stdout = """
     unrecognized\t45/12345.pdf\tits number has 5 digits
@@ -154,6 +182,30 @@ test "a form isn't reachable for sure in a folder that can only be listed" with 
     expect result.stderr.starts_with(
       "buckets: couldn't read \"/here/store/42\": access is denied\n"
     )
+  })
+}
+
+test "the top is one place if the way to it is locked during a run, even if it changes too"
+    with scenarios {
+  changes_too = each(true, false)
+  changed: Text = "buckets: /here/d/store changed during the run\n"
+  locked: Text = "buckets: couldn't read \"/here/d/store/\": access is denied\n"
+  with_tool(() => {
+    io.make_folders("d/store")
+    results = run_during(
+      "trial d/store .",
+      () => file_details.chmod("d", 0o755),
+      () => {
+        _ = tasks.sleep(10ms)  // The disk's clock has to tick.
+        if changes_too { file_details.chmod("d/store", 0o755) }
+        file_details.chmod("d", 0)
+      },
+    )
+
+    // The change shows only if it comes between taking the top's stamp and checking it.
+    var warnings = results.filter(result => result.exit_code == 3).map(result => result.stderr)
+    warnings.dedup()
+    expect warnings == if changes_too { [locked, changed, locked] } else { [locked] }
   })
 }
 
@@ -562,6 +614,72 @@ test "a trial counts only the forms that fit the naming options" with scenarios 
     result = run_command(`trial store {number} --prefix M --digits 4`)
     expect result.stdout.starts_with("1 form of 1 member, among 3 files\n")
     expect result.stdout.contains("most forms: 0042 (1)\n")
+  })
+}
+
+test "a trial counts a form once, and tells members apart by their zeros" with scenarios {
+  stdout = """
+    6 forms of 5 members, among 8 files
+
+    scheme \{last:2}
+      6 forms in 3 folders
+      forms per folder: fewest 1, median 1, mean 2.0, most 4
+      most forms: 45 (4), 00 (1)
+      most subfolders: . (3)
+
+    scheme \{first:2}/\{first:3-4}
+      4 forms in 3 folders
+      no folder for 2 forms: the number is too short
+      forms per folder: fewest 1, median 1, mean 1.3, most 2
+      most forms: 00/12 (2), 00/77 (1)
+      most subfolders: . (2), 00 (2)
+
+    scheme \{number}
+      6 forms in 5 folders
+      forms per folder: fewest 1, median 1, mean 1.2, most 2
+      most forms: 0012345 (2), 0077100 (1)
+      most subfolders: . (5)
+
+    """
+  with_tool(() => {
+    for path in ["45/0012345-w4", "0012345-loan", "x/0077100", "045", "45", "1200007"] {
+      write_file("store/{path}.pdf", "a\n")
+    }
+
+    write_file("store/old/0012345-w4.pdf", "b\n")
+    write_file("store/Thumbs.db", "")
+    expect run_command(`trial store {last:2} {first:2}/{first:3-4} {number} --top 2`)
+      == CommandResult { exit_code: 1, stdout }
+  })
+}
+
+test "a trial leaves out the lines that a scheme has nothing for" with scenarios {
+  stdout = """
+    3 forms of 2 members, among 5 files
+
+    scheme .
+      3 forms in 1 folder
+      forms per folder: fewest 3, median 3, mean 3.0, most 3
+      most forms: . (3)
+
+    scheme m\{last:3-4}
+      3 forms in 2 folders
+      forms per folder: fewest 1, median 1.5, mean 1.5, most 2
+      most forms: m00 (2), m11 (1)
+      most subfolders: . (2)
+
+    scheme \{first:9}
+      0 forms in 0 folders
+      no folder for 3 forms: the number is too short
+
+    """
+  with_tool(() => {
+    for path in ["M0042.pdf", "x/M0042-w4.pdf", ".t/M1142.pdf", "M42.pdf", "0043.pdf"] {
+      write_file("store/{path}", "a\n")
+    }
+
+    expect run_command(`trial store . m{last:3-4} {first:9} --prefix M --digits 4`)
+      == CommandResult { exit_code: 1, stdout }
   })
 }
 

@@ -423,6 +423,48 @@ test "a folder that has a draft's name is left alone if it holds anything" with 
   })
 }
 
+test "a bad scheme moves nothing, and a failed or held form is still lost afterward"
+    with scenarios {
+  changes = """
+    moved\told/0041.pdf\t41/0041.pdf
+    failed\tx/0042.pdf\tthe folder isn't empty
+    held\ty/7.pdf\tthe number is too short
+    removed\told
+    3 forms
+      0 at home
+      1 moved (0 recovered)
+      1 held
+      1 folder removed
+      1 failed
+
+    """
+  survey = """
+    unrecognized\t.refile-42/notes\tno member number in its name
+    misplaced\tx/0042.pdf\tlost, the lookup finds no copy
+    misplaced\ty/7.pdf\tlost, the lookup finds no copy
+    4 files
+      1 reachable (1 by scheme 1, 0 by scheme 2)
+      0 hidden (0 harmless, 0 different, 0 unchecked)
+      2 misplaced (2 lost)
+      1 unrecognized
+
+    """
+  with_tool(() => {
+    write_file("store/old/0041.pdf", "a\n")
+    write_file("store/x/0042.pdf", "b\n")
+    write_file("store/.refile-42/notes", "n\n")
+    write_file("store/y/7.pdf", "c\n")
+    expect run_command(`refile store {last:2} old/../x --apply --prune`) == CommandResult {
+      exit_code: 2,
+      stderr: "buckets: in the scheme \"old/../x\", a folder's name can't be empty, . or ..\n",
+    }
+
+    expect run_command("refile {two_eras} --apply --prune")
+      == CommandResult { exit_code: 3, stdout: changes }
+    expect run_command("survey {two_eras}") == CommandResult { exit_code: 1, stdout: survey }
+  })
+}
+
 test "a new folder's name can be as long as any" with scenarios {
   with_tool(() => {
     write_file("store/old/{"1".repeat(255)}", "")
