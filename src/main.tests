@@ -1,12 +1,10 @@
 // These tests run the real main on a simulated machine.
 import file_details
 import sim
-import tasks
 import server/scenarios { CommandResult, main_host, run_command, write_file }
 import ./contents
+import ./helpers { keeping_time, let_disk_clock_tick, remove_trees, run_during, with_tool }
 import ./model { Era, Eras, Folder, Model, Oddities, Scan, folder_for }
-
-pub fn with_tool(scene: fn()) { scenarios.run(main, autostart: false, scene) }
 
 const survey_command = `survey store {last:2} {first:2}/{first:3-4} .`
 
@@ -196,7 +194,7 @@ test "the top is one place if the way to it is locked during a run, even if it c
       "trial d/store .",
       () => file_details.chmod("d", 0o755),
       () => {
-        _ = tasks.sleep(10ms)  // The disk's clock has to tick.
+        let_disk_clock_tick()
         if changes_too { file_details.chmod("d/store", 0o755) }
         file_details.chmod("d", 0)
       },
@@ -318,27 +316,6 @@ test "a link that leaves the store or can't be followed makes a run incomplete" 
   })
 }
 
-// Runs a command for each of its file operations, and has the desk change the store just before it.
-pub fn run_during(
-  command: Str,
-  set_up: fn() fails io.Error,
-  change: concurrent fn() fails io.Error,
-) -> List<CommandResult> {
-  var results = List<CommandResult>()
-  loop {
-    set_up()
-    operation = results.size + 1
-    (result, some(_)) = sim.pause_at_file_operation(
-      operation,
-      1m,
-      () => run_command(command),
-      _ => { expect change() succeeds },
-    ) else return results
-
-    results.push(result)
-  }
-}
-
 // The copies are never equal. But their first chunks match before the write and their last chunks
 // match after it, so a comparison that overlooked the write would find no difference.
 test "a copy that's written during the comparison isn't called harmless" with scenarios {
@@ -366,13 +343,6 @@ test "a copy that's written during the comparison isn't called harmless" with sc
       }
     }
   })
-}
-
-// Changes a file and then puts its modification time back, as `cp -p` and `rsync -t` can.
-pub fn keeping_time(path: Path, change: fn() fails io.Error) {
-  before = file_details.metadata(path, follow: false) else panic("the test made this file")
-  change()
-  file_details.set_times(path, before.modified, before.accessed)
 }
 
 test "a write during the comparison is noticed though it puts the file's time back" with scenarios {
@@ -525,15 +495,14 @@ test "whatever is moved, a run is true of one moment, or names the folders once 
 }
 
 fn write_store_with(form: Str) {
+  remove_trees(["away", "store"])
   here = io.Folder.open_to_edit(".")
-  for folder in ["away", "store"] { here.remove_tree(folder) }
   for folder in ["away", "store/00/43", "store/99"] { here.make_folders(folder) }
   write_file(form, "")
 }
 
 fn move_keeping_times(from: Str, to: Str) {
-  // No timestamp would show a move in the same tick of the disk's clock as the last change.
-  _ = tasks.sleep(10ms)
+  let_disk_clock_tick()
   keeping_time(system.any_path(from.cut_last('/').0), () => {
     keeping_time(system.any_path(to.cut_last('/').0), () => {
       io.Folder.open_to_edit(".").rename(from, to)

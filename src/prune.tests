@@ -3,11 +3,13 @@ import file_details
 import io
 import sim
 import system
-import tasks
 import server/scenarios { CommandResult, main_host, run_command, write_file }
-import ./main { with_tool }
+import ./helpers {
+  folders_in_store, interrupt_each_operation, let_disk_clock_tick, pause_after_move, remove_trees,
+  with_tool,
+}
 
-const two_eras = `refile store {last:2} {first:2}/{first:3-4}`
+const refile_by_last_two = `refile store {last:2} {first:2}/{first:3-4}`
 const flatten = "refile store . --prune"
 
 // A path that ends in a slash is an empty folder.
@@ -20,11 +22,6 @@ fn write_store(paths: [Text]) {
       write_file("store/{path}", "signed")
     }
   }
-}
-
-pub fn folders() -> List<Text> {
-  listed = io.Folder.open_to_read("store").walk(enter: _ => true)
-  listed.filter(entry => entry.stat.kind == :folder).map(entry => entry.name).sorted()
 }
 
 fn folder_lines(result: CommandResult) -> List<Text> {
@@ -66,11 +63,12 @@ test "a plan lists the folders that its moves would empty, and --apply removes t
     """
   with_tool(() => {
     write_store(["00/12/0012345.pdf", "00/77/0077146.pdf", "old/x/0000007.pdf", "old/Thumbs.db"])
-    expect run_command("{two_eras} --prune") == CommandResult { exit_code: 1, stdout: plan }
-    expect folders() == ["00", "00/12", "00/77", "old", "old/x"]
-    expect run_command("{two_eras} --prune --apply") == CommandResult { stdout: changes }
-    expect folders() == ["07", "45", "46", "old"]
-    expect run_command("{two_eras} --prune") == CommandResult {
+    expect run_command("{refile_by_last_two} --prune")
+      == CommandResult { exit_code: 1, stdout: plan }
+    expect folders_in_store() == ["00", "00/12", "00/77", "old", "old/x"]
+    expect run_command("{refile_by_last_two} --prune --apply") == CommandResult { stdout: changes }
+    expect folders_in_store() == ["07", "45", "46", "old"]
+    expect run_command("{refile_by_last_two} --prune") == CommandResult {
       stdout: "3 forms\n  3 at home\n  0 to move (0 to recover)\n  0 held\n  0 folders to remove\n",
     }
   })
@@ -92,7 +90,7 @@ test "a folder stays if it holds anything but emptied folders, or gets a form" w
   other = each("00/e/", "00/e/e/", "00/Thumbs.db", "00/x/7.pdf", "00/0043.pdf", "1100.pdf")
   with_tool(() => {
     write_store(["00/00/0042.pdf", "43/0043.pdf", other])
-    result = run_command("{two_eras} --prune")
+    result = run_command("{refile_by_last_two} --prune")
     expect folder_lines(result) == ["remove\t00/00"]
     expect result.stdout.ends_with(" held\n  1 folder to remove\n")
   })
@@ -104,7 +102,7 @@ test "an incomplete plan prints what it does without --prune" with scenarios {
     file_details.make_symlink("loop", "store/loop")
     result = run_command("{flatten} {each("", "--apply")}")
     expect result.exit_code == 3 and result == run_command("refile store .")
-    expect folders() == ["old"]
+    expect folders_in_store() == ["old"]
   })
 }
 
@@ -142,7 +140,7 @@ test "an emptied folder is kept if a link leads to it or through it" with scenar
     expect folder_lines(applied)
       == ["removed\told/x/y", "kept\told/x\ta link leads here", "removed\told/z"]
     expect applied.exit_code == 0 and applied.stdout.ends_with("  0 held\n  2 folders removed\n")
-    expect folders() == ["old", "old/x"] and io.exists("store/link")
+    expect folders_in_store() == ["old", "old/x"] and io.exists("store/link")
   })
 }
 
@@ -195,7 +193,7 @@ test "a folder that an earlier run emptied stays, and so do those above it" with
         """,
     }
 
-    expect folders() == ["42", "43", "a", "a/b"]
+    expect folders_in_store() == ["42", "43", "a", "a/b"]
   })
 }
 
@@ -231,7 +229,7 @@ test "a folder that the system won't remove is kept, and that's no failure" with
     result = run_command("{flatten} --apply")
     expect folder_lines(result) == ["kept\ta/b/c\\x09\taccess is denied", "removed\ta/d"]
     expect result.exit_code == 0 and result.stdout.ends_with("  0 held\n  1 folder removed\n")
-    expect result.stderr == "" and folders() == ["a", "a/b", "a/b/c\t"]
+    expect result.stderr == "" and folders_in_store() == ["a", "a/b", "a/b/c\t"]
   })
 }
 
@@ -263,7 +261,7 @@ test "no folder is removed unless the moves are on the disk" with scenarios {
     result = run_command("{flatten} --apply")
     expect folder_lines(result) == ["kept\ta/b\tthe moves couldn't be synced"]
     expect result.exit_code == 3 and result.stdout.ends_with("  0 folders removed\n")
-    expect folders() == ["a", "a/b"]
+    expect folders_in_store() == ["a", "a/b"]
   })
 }
 
@@ -307,11 +305,12 @@ type Things = List<(Way, Thing)> where it.size <= 8
 fn listings() -> Map<Text, List<Text>> {
   store = io.Folder.open_to_read("store")
   var listed = Map<Text, List<Text>>()
-  for folder in folders() { listed[folder] = store.list_names(folder) }
+  for folder in folders_in_store() { listed[folder] = store.list_names(folder) }
   listed
 }
 
-// This is the ticket's definition. `after` is from a refile without --prune.
+// Whether the folder held something before, and has only emptied folders in it afterward. `after`
+// is from a refile without --prune.
 fn is_emptied(path: Str, before: Map<Text, List<Text>>, after: Map<Text, List<Text>>) -> Bool {
   held = before.get(path) else return false
   not held.is_empty() and after[path].all(name => is_emptied("{path}/{name}", before, after))
@@ -338,44 +337,37 @@ test "in any tree, just the emptied folders go" (things: Things) with scenarios 
       .filter(path => is_emptied(path, before, after))
       .sorted_by(path => -path.count("/"))
 
-    io.Folder.open_to_edit(".").remove_tree("store")
+    remove_trees(["store"])
     write_store(paths)
     expect folder_lines(run_command("{command} --prune")) == emptied.map(path => "remove\t{path}")
     applied = run_command("{command} --prune --apply")
     expect applied.exit_code == 0
     expect folder_lines(applied) == emptied.map(path => "removed\t{path}")
-    expect folders() == after.keys().filter(path => not emptied.has(path))
+    expect folders_in_store() == after.keys().filter(path => not emptied.has(path))
   })
 }
 
-// Starts a refile, and pauses it for `meanwhile` once it has emptied a/b, and then moved 0042.pdf.
-// It has yet to move c/d/0043.pdf.
-fn prune_around(meanwhile: concurrent fn() fails io.Error) -> CommandResult {
-  var operation = 0
-  loop {
-    operation += 1
-    io.Folder.open_to_edit(".").remove_tree("store")
-    write_store(["a/b/0041.pdf", "x/0042.pdf", "c/d/0043.pdf"])
-    (result, some(has_meddled)) = sim.pause_at_file_operation(
-      operation,
-      1m,
-      () => run_command("{flatten} --apply"),
-      _ => {
-        if not (io.exists("store/0042.pdf") catch e { panic("{e}") }) { return false }
-        _ = tasks.sleep(10ms)
-        expect meanwhile() succeeds
-        true
-      },
-    ) else panic("0042.pdf never moved")
-
-    if has_meddled { return result }
-  }
+// Lets another program meddle once a refile has emptied a/b, and then moved 0042.pdf. It has yet to
+// move c/d/0043.pdf.
+fn meddle_before_pruning(meddle: concurrent fn() fails io.Error) -> CommandResult {
+  pause_after_move(
+    "{flatten} --apply",
+    "store/0042.pdf",
+    () => {
+      remove_trees(["store"])
+      write_store(["a/b/0041.pdf", "x/0042.pdf", "c/d/0043.pdf"])
+    },
+    () => {
+      let_disk_clock_tick()
+      meddle()
+    },
+  )
 }
 
 test "a folder gets no line if another program fills it or takes it away" with scenarios {
   meddling = each("file", "folder", "removal", "file in its place")
   with_tool(() => {
-    result = prune_around(() => {
+    result = meddle_before_pruning(() => {
       if meddling is not "file" | "folder" { io.remove("store/a/b") }
       match meddling {
         "file" => {
@@ -389,7 +381,7 @@ test "a folder gets no line if another program fills it or takes it away" with s
     })
 
     expect folder_lines(result) == ["removed\tc/d", "removed\tc", "removed\tx"]
-    expect result.exit_code == 0 and folders().has("a")
+    expect result.exit_code == 0 and folders_in_store().has("a")
     expect io.exists("store/a/b") == (meddling != "removal")
   })
 }
@@ -397,7 +389,7 @@ test "a folder gets no line if another program fills it or takes it away" with s
 test "a folder isn't removed if another program empties it, or puts it in an emptied one's place"
     with scenarios {
   with_tool(() => {
-    result = prune_around(() => {
+    result = meddle_before_pruning(() => {
       io.remove("store/c/d/0043.pdf")
       io.remove("store/a/b")
       io.make_folders("store/a/b")
@@ -405,13 +397,13 @@ test "a folder isn't removed if another program empties it, or puts it in an emp
 
     expect folder_lines(result)
       == ["kept\ta/b\tit may have changed since it was emptied", "removed\tx"]
-    expect folders() == ["a", "a/b", "c", "c/d"]
+    expect folders_in_store() == ["a", "a/b", "c", "c/d"]
   })
 }
 
 test "a link in an emptied folder's place is left alone, and stops the sync" with scenarios {
   with_tool(() => {
-    result = prune_around(() => {
+    result = meddle_before_pruning(() => {
       io.remove("store/a/b")
       file_details.make_symlink("../x", "store/a/b")
     })
@@ -424,33 +416,18 @@ test "a link in an emptied folder's place is left alone, and stops the sync" wit
 
 const prune_nested = `refile store {last:2}/{first:2} old/{first:2} --apply --prune`
 
-// Runs a refile for each of its file operations, with `interrupt` just before that one.
-fn interrupt_each_operation(
-  interrupt: concurrent fn(Int),
-  check: fn(CommandResult) fails io.Error,
-) {
-  var operation = 0
-  loop {
-    operation += 1
-    io.Folder.open_to_edit(".").remove_tree("store")
-    write_store(["old/00/0041.pdf", "old/11/1141.pdf", "x/0042.pdf", "x/empty/", "y/0043.pdf"])
-    file_details.make_symlink("y/../x", "store/link")
-    io.sync_tree(".")
-    (result, some(_)) = sim.pause_at_file_operation(
-      operation,
-      1m,
-      () => run_command(prune_nested),
-      interrupt,
-    ) else return
-
-    check(result)
-  }
+// Only old should go, since x has an empty folder, and a link leads through y.
+fn write_store_to_prune() {
+  remove_trees(["store"])
+  write_store(["old/00/0041.pdf", "old/11/1141.pdf", "x/0042.pdf", "x/empty/", "y/0043.pdf"])
+  file_details.make_symlink("y/../x", "store/link")
+  io.sync_tree(".")
 }
 
 // Nothing is lost, each folder that's said to have gone has, and a rerun finishes the moves.
 fn check_no_harm(result: CommandResult) {
   for line in folder_lines(result) {
-    if line.strip_prefix("removed\t") is some(folder) { expect not folders().has(folder) }
+    if line.strip_prefix("removed\t") is some(folder) { expect not folders_in_store().has(folder) }
   }
 
   expect run_command(prune_nested).exit_code == 0
@@ -467,6 +444,8 @@ test "wherever a pruning refile is killed or loses power, nothing is lost" with 
   power_cut: Int? = each(none, 0, 1, 2)
   with_tool(() => {
     interrupt_each_operation(
+      prune_nested,
+      write_store_to_prune,
       caller => sim.kill(caller),
       result => if power_cut is some(seed) {
         main_host().edit_disk(disk => disk.restart(seed))
@@ -482,11 +461,13 @@ test "wherever the disk fails, a pruning refile loses nothing, and says so or fi
     with scenarios {
   with_tool(() => {
     interrupt_each_operation(
+      prune_nested,
+      write_store_to_prune,
       _ => main_host().edit_disk(disk => { disk.failing_calls = [0] }),
       result => {
         main_host().edit_disk(disk => { disk.failing_calls = [] })
         if result.exit_code == 0 and not result.stdout.contains("kept\told") {
-          expect not folders().has("old")
+          expect not folders_in_store().has("old")
         }
 
         check_no_harm(result)
@@ -498,6 +479,8 @@ test "wherever the disk fails, a pruning refile loses nothing, and says so or fi
 test "two pruning refiles at once lose nothing" with scenarios {
   with_tool(() => {
     interrupt_each_operation(
+      prune_nested,
+      write_store_to_prune,
       _ => { expect run_command(prune_nested).exit_code == 0 },
       result => check_no_harm(result),
     )
@@ -511,6 +494,6 @@ test "the removals outlast a power cut after the run" with scenarios {
     io.sync_tree(".")
     expect run_command("{flatten} --apply").exit_code == 0
     main_host().edit_disk(disk => disk.restart(seed))
-    expect folders() == ["c"]
+    expect folders_in_store() == ["c"]
   })
 }

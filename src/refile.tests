@@ -3,11 +3,12 @@ import file_details
 import io
 import sim
 import system
-import tasks
 import server/scenarios { CommandResult, main_host, read_file, run_command, write_file }
-import ./main { keeping_time, run_during, with_tool }
+import ./helpers {
+  folders_in_store, interrupt_each_operation, keeping_time, let_disk_clock_tick, pause_after_move,
+  remove_trees, run_during, with_tool,
+}
 import ./model { Era, Eras, Model, Oddities, Scan }
-import ./prune { folders }
 
 const three_eras = `store {last:2} {first:2}/{first:3-4} .`
 const two_eras = `store {last:2} old`
@@ -406,7 +407,7 @@ test "on a disk that ignores modes, a form moves only if its folder's is right a
     if mode == 0o755 {
       expect result.exit_code == 0 and access_to("store/42") == access_to("store")
     } else {
-      expect result.exit_code == 3 and folders() == ["old"]
+      expect result.exit_code == 3 and folders_in_store() == ["old"]
       expect result.stdout.starts_with(
         "failed\told/0042.pdf\t42 couldn't be given its parent's mode and ACLs\n"
       )
@@ -479,7 +480,7 @@ test "forms that are hard links of one file all move" with scenarios {
       file_details.make_hard_link("store/old/0041.pdf", "store/old/{name}")
     }
 
-    _ = tasks.sleep(10ms)
+    let_disk_clock_tick()  // The first move then gives the other names a new change time.
     expect run_command("refile {two_eras} --apply").exit_code == 0
   })
 }
@@ -529,31 +530,17 @@ fn Meddling.happen(self) {
   }
 }
 
-// Starts a refile, and pauses it for `meanwhile` once it has moved 0041.pdf.
-fn refile_around(
-  meanwhile: concurrent fn() fails io.Error,
+// Refiles old/0041.pdf and whatever `set_up` adds, and lets the desk meddle once that has moved.
+fn meddle_after_move(
+  meddle: concurrent fn() fails io.Error,
   set_up: fn() fails io.Error,
 ) -> CommandResult {
-  var operation = 0
-  loop {
-    operation += 1
-    for folder in ["store", "spare"] { io.Folder.open_to_edit(".").remove_tree(folder) }
+  pause_after_move("refile {two_eras} older . --apply", "store/41/0041.pdf", () => {
+    remove_trees(["store", "spare"])
     write_file("store/old/0041.pdf", "")
     set_up()
-    _ = tasks.sleep(10ms)
-    (result, some(has_meddled)) = sim.pause_at_file_operation(
-      operation,
-      1m,
-      () => run_command("refile {two_eras} older . --apply"),
-      _ => {
-        if not (io.exists("store/41/0041.pdf") catch e { panic("{e}") }) { return false }
-        expect meanwhile() succeeds
-        true
-      },
-    ) else panic("0041.pdf never moved")
-
-    if has_meddled { return result }
-  }
+    let_disk_clock_tick()
+  }, meddle)
 }
 
 test "a move fails if its copy, its lookup or its home has changed since the plan" with scenarios {
@@ -570,7 +557,7 @@ test "a move fails if its copy, its lookup or its home has changed since the pla
 
     """
   with_tool(() => {
-    result = refile_around(
+    result = meddle_after_move(
       () => meddling.happen(),
       () => {
         for path in ["store/{meddling.copy_path}", "store/old/0043.pdf", "spare/0042.pdf"] {
@@ -588,7 +575,7 @@ test "a move fails if its copy, its lookup or its home has changed since the pla
 
 test "a copy that appears further down the lookup doesn't stop a move" with scenarios {
   with_tool(() => {
-    result = refile_around(
+    result = meddle_after_move(
       () => write_file("store/0042.pdf", "a draft"),
       () => write_file("store/old/0042.pdf", "signed"),
     )
@@ -599,14 +586,15 @@ test "a copy that appears further down the lookup doesn't stop a move" with scen
 
 test "a refile isn't clean if a form arrives away from home during the moves" with scenarios {
   with_tool(() => {
-    expect refile_around(() => write_file("store/old/0042.pdf", ""), () => {}) == CommandResult {
-      exit_code: 1,
-      stdout: "moved\told/0041.pdf\t41/0041.pdf\n1 form\n  0 at home\n  1 moved (0 recovered)\n  0 held\n",
-      stderr: "buckets: old/0042.pdf isn't at home, since the store changed during the run\n",
-    }
+    expect meddle_after_move(() => write_file("store/old/0042.pdf", ""), () => {})
+      == CommandResult {
+        exit_code: 1,
+        stdout: "moved\told/0041.pdf\t41/0041.pdf\n1 form\n  0 at home\n  1 moved (0 recovered)\n  0 held\n",
+        stderr: "buckets: old/0042.pdf isn't at home, since the store changed during the run\n",
+      }
 
-    expect refile_around(() => write_file("store/42/0042.pdf", ""), () => {}).exit_code == 0
-    unsure = refile_around(() => file_details.make_symlink("gone", "store/42"), () => {})
+    expect meddle_after_move(() => write_file("store/42/0042.pdf", ""), () => {}).exit_code == 0
+    unsure = meddle_after_move(() => file_details.make_symlink("gone", "store/42"), () => {})
     expect unsure.exit_code == 3
     expect unsure.stdout.ends_with("  0 held\nINCOMPLETE: 1 place couldn't be examined\n")
   })
@@ -614,7 +602,7 @@ test "a refile isn't clean if a form arrives away from home during the moves" wi
 
 test "a write is noticed though the refile has moved another of the file's names" with scenarios {
   with_tool(() => {
-    result = refile_around(
+    result = meddle_after_move(
       () => io.open_to_write("store/old/0042.pdf").add("signed"),
       () => file_details.make_hard_link("store/old/0041.pdf", "store/old/0042.pdf"),
     )
@@ -723,7 +711,7 @@ fn check_refile(disk: Model, eras: [Era], should_prune: Bool = false) {
 
     // `after` is now the model of what's on the disk.
     expect entries() == expected
-    expect folders() == disk.folders().filter(path => not removed.has(path)).sorted()
+    expect folders_in_store() == disk.folders().filter(path => not removed.has(path)).sorted()
     expect after.where_links_lead() == disk.where_links_lead()
     for at, served in disk.served(eras) {
       expect served is none or after.served(eras)[at] == served
@@ -778,7 +766,7 @@ const apply_nested = `refile store {last:2}/{first:2} old . --apply`
 
 // It has a found form that hides a draft, a lost one, and one that a link holds.
 fn write_desks_store() {
-  io.Folder.open_to_edit(".").remove_tree("store")
+  remove_trees(["store"])
   write_file("store/old/0041.pdf", "signed")
   write_file("store/0041.pdf", "a draft")
   write_file("store/x/1141.pdf", "lost")
@@ -819,31 +807,13 @@ fn check_job_is_done() {
   expect io.list_names("store/41") == ["00", "11"]
 }
 
-// Runs a refile for each of its file operations, with `interrupt` just before that one.
-fn interrupt_each_operation(
-  interrupt: concurrent fn(Int),
-  check: fn(CommandResult) fails io.Error,
-) {
-  var operation = 0
-  loop {
-    operation += 1
-    write_desks_store()
-    (result, some(_)) = sim.pause_at_file_operation(
-      operation,
-      1m,
-      () => run_command(apply_nested),
-      interrupt,
-    ) else return
-
-    check(result)
-  }
-}
-
 test "wherever a refile is killed, nothing is lost, and a rerun finishes it" with scenarios {
   is_like_nfs = each(false, true)
   with_tool(() => {
     main_host().edit_disk(disk => { disk.supports_new_renames = not is_like_nfs })
     interrupt_each_operation(
+      apply_nested,
+      write_desks_store,
       caller => sim.kill(caller),
       _ => {
         check_nothing_is_lost()
@@ -858,6 +828,8 @@ test "wherever the power fails, nothing is lost, and a rerun finishes the refile
   seed = each(0..4)
   with_tool(() => {
     interrupt_each_operation(
+      apply_nested,
+      write_desks_store,
       caller => sim.kill(caller),
       _ => {
         main_host().edit_disk(disk => disk.restart(seed))
@@ -873,6 +845,8 @@ test "wherever the power fails, nothing is lost, and a rerun finishes the refile
 test "wherever the disk fails, nothing is lost, and the refile says so or finishes" with scenarios {
   with_tool(() => {
     interrupt_each_operation(
+      apply_nested,
+      write_desks_store,
       _ => main_host().edit_disk(disk => { disk.failing_calls = [0] }),
       result => {
         main_host().edit_disk(disk => { disk.failing_calls = [] })
@@ -892,6 +866,8 @@ test "wherever the disk fails, nothing is lost, and the refile says so or finish
 test "two refiles at once finish the job between them" with scenarios {
   with_tool(() => {
     interrupt_each_operation(
+      apply_nested,
+      write_desks_store,
       _ => { expect run_command(apply_nested).exit_code == 1 },
       result => {
         expect result.exit_code is 1 | 3
@@ -906,7 +882,7 @@ test "a move goes on if another program makes its folder first" with scenarios {
     results = run_during(
       "refile {two_eras} --apply",
       () => {
-        io.Folder.open_to_edit(".").remove_tree("store")
+        remove_trees(["store"])
         write_file("store/old/0042.pdf", "signed")
       },
       () => io.make_folders("store/42"),
@@ -921,6 +897,8 @@ test "a move goes on if another program makes its folder first" with scenarios {
 test "a file that arrives at a form's home is never overwritten" with scenarios {
   with_tool(() => {
     interrupt_each_operation(
+      apply_nested,
+      write_desks_store,
       _ => {
         if read_file("store/41/00/0041.pdf") is none {
           write_file("store/41/00/0041.pdf", "newer")

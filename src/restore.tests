@@ -1,14 +1,8 @@
 // These tests restore a store from its backup while the real main is at work on it.
 import file_details
 import io
-import sim
-import tasks
 import server/scenarios { CommandResult, run_command, write_file }
-import ./main { run_during, with_tool }
-
-fn clear(names: [Text]) {
-  for name in names { io.Folder.open_to_edit(".").remove_tree(name) }
-}
+import ./helpers { let_disk_clock_tick, pause_after_move, remove_trees, run_during, with_tool }
 
 fn replace_folder(folder: Path, backup: Path) {
   io.rename(folder, "aside")
@@ -22,7 +16,7 @@ test "a copy isn't called harmless on the word of a backup that has taken its pl
     results = run_during(
       `survey d/s {last:2} old`,
       () => {
-        clear(["d", "e", "aside"])
+        remove_trees(["d", "e", "aside"])
         for path in ["d/s/41/0041.pdf", "d/s/42/0042.pdf", "e/s/42/0042.pdf", "e/s/old/0042.pdf"] {
           write_file(path, "signed")
         }
@@ -43,7 +37,7 @@ test "a copy isn't called harmless on the word of a backup that has taken its pl
 
 // The store is a/b/s, and `store` is a link to it. Its backup has a lost form.
 fn write_store_and_backup(other_files: [Text]) {
-  clear(["a", "backup", "aside", "store"])
+  remove_trees(["a", "backup", "aside", "store"])
   for path in ["a/b/s/42/0042.pdf", "a/b/s/old/0042.pdf", "backup/b/s/x/0043.pdf"] {
     write_file(path, "signed")
   }
@@ -90,7 +84,7 @@ fn run_on_store(
     command,
     () => write_store_and_backup(other_files),
     () => {
-      _ = tasks.sleep(10ms)  // The disk's clock has to tick.
+      let_disk_clock_tick()
       change()
     },
   )
@@ -126,30 +120,21 @@ test "other work in the folders above the store doesn't disturb a run" with scen
   })
 }
 
-// Runs a refile, and pauses it for `meanwhile` just after it has moved old/0041.pdf.
-fn refile_around(
+// Refiles a store that has the file `other` too, and meddles just after old/0041.pdf has moved.
+fn meddle_with_refile(
   command: Str,
   other: Str,
-  meanwhile: concurrent fn() fails io.Error,
+  meddle: concurrent fn() fails io.Error,
 ) -> CommandResult {
-  var operation = 0
-  loop {
-    operation += 1
-    write_store_and_backup(["old/0041.pdf", other])
-    (result, some(has_meddled)) = sim.pause_at_file_operation(
-      operation,
-      1m,
-      () => run_command(command),
-      _ => {
-        if not (io.exists("a/b/s/41/0041.pdf") catch e { panic("{e}") }) { return false }
-        _ = tasks.sleep(10ms)
-        expect meanwhile() succeeds
-        true
-      },
-    ) else panic("0041.pdf never moved")
-
-    if has_meddled { return result }
-  }
+  pause_after_move(
+    command,
+    "a/b/s/41/0041.pdf",
+    () => write_store_and_backup(["old/0041.pdf", other]),
+    () => {
+      let_disk_clock_tick()
+      meddle()
+    },
+  )
 }
 
 test "a refile is incomplete if a folder above the store is replaced during its moves"
@@ -159,7 +144,7 @@ test "a refile is incomplete if a folder above the store is replaced during its 
   other = each("Thumbs.db", "old/7.pdf", "x/0044.pdf")  // It's ignored, held or moved.
   restore: Restore = each(:its_parent, :further_up, :parent_and_back)
   with_tool(() => {
-    result = refile_around(command, other, () => restore.happen())
+    result = meddle_with_refile(command, other, () => restore.happen())
     expect result.exit_code == 3
     expect result.stdout.ends_with("\nINCOMPLETE: 1 place couldn't be examined\n")
     expect result.stderr.ends_with("buckets: /here/a/b/s changed during the run\n")
@@ -169,7 +154,7 @@ test "a refile is incomplete if a folder above the store is replaced during its 
 test "a pruning refile isn't clean if the link that names the store is moved to a copy"
     with scenarios {
   with_tool(() => {
-    result = refile_around(
+    result = meddle_with_refile(
       `refile store {last:2} --apply --prune`,
       "x/0044.pdf",
       () => Restore.the_link.happen(),
@@ -186,8 +171,8 @@ test "however the store is named, a refile judges the one that has taken its pla
   restore: Restore = each(:the_store, :the_link)
   with_tool(() => {
     file_details.make_symlink("store/y", "into_y")
-    expect refile_around(command, "y/0044.pdf", () => {}).exit_code == 0
-    result = refile_around(command, "y/0044.pdf", () => restore.happen())
+    expect meddle_with_refile(command, "y/0044.pdf", () => {}).exit_code == 0
+    result = meddle_with_refile(command, "y/0044.pdf", () => restore.happen())
     expect result.exit_code == 1 and result.stderr == backups_form_is_lost
   })
 }
@@ -195,10 +180,10 @@ test "however the store is named, a refile judges the one that has taken its pla
 test "a refile fails if the store's path leads nowhere after its moves" with scenarios {
   command = "refile store \{last:2} --apply {each("", "--prune")}"
   with_tool(() => {
-    gone = refile_around(command, "y/0044.pdf", () => io.remove("store"))
+    gone = meddle_with_refile(command, "y/0044.pdf", () => io.remove("store"))
     expect gone.exit_code == 2 and gone.stderr == "buckets: \"store\": no such file or folder\n"
 
-    looping = refile_around(command, "y/0044.pdf", () => {
+    looping = meddle_with_refile(command, "y/0044.pdf", () => {
       io.remove("store")
       file_details.make_symlink("store", "store")
     })
