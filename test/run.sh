@@ -137,19 +137,20 @@ expect_text out 'new/43/M0043\xe9.pdf'
 [ "$(describe desk/new/42/M0042.pdf)" = "$before" ]
 [ "$(stat -c '%u:%g %a' desk desk/new desk/new/* | uniq | wc -l)" = 1 ]
 expect_exit 0 "$PROGRAM" survey desk 'new/{last:2}' --prefix M
-rm -r desk
+rm -r desk alias
 
 # Pruning removes the working folder and one whose path is too long for the system, but not one
-# that was empty already, or that a link goes through.
+# that was empty already, or that a link goes through by way of another link outside the store.
 mkdir -p desk/old desk/way desk/inbox/empty "desk/$long_path" "lost/$long_path"
 touch desk/old/M0041.pdf desk/way/M0042.pdf desk/inbox/M0043.pdf "lost/$long_path/M0044.pdf"
 mv lost "desk/$long_path"
+ln -s desk alias
 ln -s "$PWD/alias/way/../inbox" desk/link
 (cd desk/old && "$PROGRAM" refile ../old/.. . --prefix M --apply --prune) > out
 expect_text out "$(printf 'kept\tway\ta link leads here')"
 expect_text out '  26 folders removed'
 [ "$(cd desk && echo */ */*)" = 'inbox/ link/ way/ inbox/empty link/empty' ]
-rm -r desk
+rm -r desk alias
 
 # A refile of the working folder waits for its reader while a backup takes that folder's place.
 mkdir -p desk/old backup/x
