@@ -6,6 +6,8 @@ import system
 import unix
 import ./crowding
 import ./crowding_report
+import ./desk { Desk }
+import ./gaps { Gap, warnings_for }
 import ./moving { Mover }
 import ./names { Naming }
 import ./planning { Plan, Stray }
@@ -13,8 +15,8 @@ import ./pruning { is_below }
 import ./refile_report
 import ./schemes { Scheme }
 import ./site { Site }
-import ./store { Gap, Store }
-import ./survey { Desk }
+import ./store { Store }
+import ./survey
 import ./survey_report
 import ./twins
 
@@ -374,7 +376,7 @@ fn conclude(gaps: [Gap], needs_attention: Bool) -> Outcome {
     return if needs_attention { :needs_attention } else { :clean }
   }
 
-  warnings = survey_report.warnings_for(gaps)
+  warnings = warnings_for(gaps)
   for warning in warnings { io.print_error("buckets: {warning}") }
   places = warnings.size.with_noun("place", "places")
   io.write_stdout("INCOMPLETE: {places} couldn't be examined\n")

@@ -4,6 +4,7 @@ import file_details
 import io
 import system { Fs }
 import unix { FileControl, ProcessControl }
+import ./desk { Desk }
 import ./lookup { Found }
 import ./names { parent_folder }
 import ./permissions { Acl, Permissions }
@@ -11,7 +12,6 @@ import ./planning { Stray }
 import ./pruning { Obstacle }
 import ./stamps { FileId, Sighting }
 import ./store { Store }
-import ./survey { Desk }
 
 // A draft's name has to fit in Linux's 255 bytes, even if the folder's own name takes them all.
 const max_stem_bytes = 240

@@ -1,10 +1,12 @@
 // Plans a refile: which copy of each form moves to its place under the first scheme, its home.
 import system
+import ./comparing { have_same_bytes }
+import ./desk { Desk }
+import ./gaps { Gap }
 import ./lookup { Found }
 import ./names { MemberNumber, Naming }
 import ./stamps { Sighting }
-import ./store { Answers, Gap, Kind, Store, is_outside, keeps_answers }
-import ./survey { Desk }
+import ./store { Answers, Kind, Store, is_outside, keeps_answers }
 import ./twins
 
 // The copies are in the order that a survey lists them.
@@ -78,9 +80,7 @@ spec fn is_first_found(
 }
 
 spec fn were_found_equal(copies: [Text]) -> Bool {
-  every at in 1..copies.size {
-    survey.have_same_bytes(_, copies[at], copies[0]) returned true
-  }
+  every at in 1..copies.size { have_same_bytes(_, copies[at], copies[0]) returned true }
 }
 
 // Whether the copy that's chosen is the one that the desk gets, if it gets any, and whether a move
@@ -295,7 +295,7 @@ fn are_all_equal(store: Store, copies: [Text], edit compared: Map<Text, Sighting
   for at in 1..copies.size {
     other = copies[at]
     sightings = [first, other].map(path => (path, store.sighting_of(path)))
-    are_same = survey.have_same_bytes(store, other, first)
+    are_same = have_same_bytes(store, other, first)
     for (path, sighting) in sightings { _ = compared.get_or_insert(path, sighting) }
     if not are_same { return false }
   }

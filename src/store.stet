@@ -4,6 +4,7 @@ import file_details
 import file_trees
 import io
 import system
+import ./gaps { Gap }
 import ./lookup { Probe }
 import ./names
 import ./site { Site }
@@ -13,13 +14,6 @@ const max_path_bytes = 4095  // This is Linux's PATH_MAX, less the zero that end
 
 // A broken link leads nowhere, or loops. A special file is a pipe, a socket or a device.
 pub type Kind = regular | link | broken_link | special
-
-// Something that the survey couldn't see.
-pub type Gap =
-  | unreadable(io.Error)
-  | leaves_store(link: Text, target: Text)
-  | leads_nowhere(link: Text)
-  | changed(folder: Text)  // The path is absolute, like an io.Error's.
 
 // Paths here are relative to the store, apart from those outside it, which are absolute.
 pub type Store {

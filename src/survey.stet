@@ -1,11 +1,10 @@
 // Gives each file in a store its class.
-import io
-import ./contents
+import ./comparing { have_same_bytes }
+import ./desk { Desk }
+import ./gaps { Gap }
 import ./lookup { Probe }
-import ./names { MemberNumber, Naming }
-import ./schemes { Scheme }
-import ./stamps
-import ./store { Answers, Gap, Kind, Store, are_all_known, keeps_answers }
+import ./names { MemberNumber }
+import ./store { Answers, Kind, Store, are_all_known, keeps_answers }
 
 // How a hidden copy compares with the one that's found first. A linked copy has the same bytes, but
 // it isn't a spare: a link with another name leads to it, so it may be another form's only copy.
@@ -32,9 +31,6 @@ pub table needs_attention(class: Class) -> Bool {
 
 // A class isn't sure if a place that couldn't be examined might change it.
 pub data Finding { path: Text, class: Class, is_sure: Bool = true }
-
-// The desk's way of filing. The schemes are in the order that its software tries them.
-pub data Desk { naming: Naming, schemes: List<Scheme> }
 
 // Whether `probes` has what was seen at each scheme's place for this form, in the desk's order.
 spec fn are_probes_for(
@@ -213,48 +209,4 @@ fn compare(store: Store, hidden: Str, first: Str, edit gaps: List<Gap>) -> Liken
 
   if not are_same { return :different }
   if store.aliased.has(hidden) { :linked } else { :harmless }
-}
-
-// Whether the files at these two paths were read, and `are_same` is the truth about their bytes.
-spec fn were_compared(store: Store, hidden: Str, first: Str, are_same: Bool) -> Bool {
-  any Store.open(one_store, one_path) returned one {
-    any Store.open(other_store, other_path) returned other {
-      identical(one_store, store)
-        and one_path == hidden
-        and identical(other_store, store)
-        and other_path == first
-        and was_unchanged(one.name)
-        and was_unchanged(other.name)
-        and contents.is_verdict_on(one.name, other.name, are_same)
-    }
-  }
-}
-
-spec fn was_unchanged(name: Str) -> Bool {
-  any stamps.stamp_of(stamped) returned stamp {
-    any stamps.fail_if_changed(checked, since) returned _ {
-      stamped.name == name and checked.name == name and since == stamp
-    }
-  }
-}
-
-// The desk may be at work, so this fails if either file is written while it's being read.
-pub fn have_same_bytes(store: Store, hidden: Str, first: Str) -> Bool {
-  claim if succeeds { were_compared(store, hidden, first, result) }
-
-  // Both files are stamped before the comparison, and checked after it.
-  claim before stamps.stamp_of(_) { contents.are_equal never called }
-  claim before contents.are_equal(_, _, _) { stamps.fail_if_changed never called }
-
-  one = store.open(hidden)
-  other = store.open(first)
-  {
-    (one_stamp, other_stamp) = (stamps.stamp_of(one), stamps.stamp_of(other))
-    are_same = contents.are_equal(one, other)
-    stamps.fail_if_changed(one, one_stamp)
-    stamps.fail_if_changed(other, other_stamp)
-    are_same
-  } catch e {
-    fail store.error(if e.path == one.name { hidden } else { first }, e.reason)
-  }
 }

@@ -1,5 +1,8 @@
 import file_details
+import io
 import system { FakeDisk }
+import ./names { Naming }
+import ./schemes
 
 with Fs, Disk, FileInfo, FileControl = FakeDisk.new()
 

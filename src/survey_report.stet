@@ -1,7 +1,6 @@
 // Words a survey's findings, and adds them up.
 import ./escaping { escape }
 import ./names { Naming }
-import ./store { Gap }
 import ./survey { Class, Finding }
 
 // The class, the path and the reason, with tabs between them.
@@ -35,26 +34,6 @@ fn reason_for(finding: Finding, naming: Naming) -> Text {
     :unrecognized(:link) => "a symbolic link"
     :unrecognized(:broken_link) => "a symbolic link that leads nowhere"
     :unrecognized(:special) => "a pipe, a socket or a device"
-  }
-}
-
-// Several copies of a form may have run into the same gap, and a folder's change may be the reason
-// that it couldn't be read. Either is one place.
-pub fn warnings_for(gaps: [Gap]) -> Set<Text> {
-  changed = Set.of(gaps.filter_map(gap => if gap is :changed(folder) { folder } else { none }))
-  Set.of(gaps.filter_map(gap => {
-    if gap is :unreadable(e) and changed.has(e.path) { none } else { warning_for(gap) }
-  }))
-}
-
-fn warning_for(gap: Gap) -> Text {
-  match gap {
-    :unreadable(e) => "couldn't read {e}"
-    :leaves_store(link, target) =>
-      "didn't survey {escape(link)}, a link out of the store to {escape(target)}"
-    :leads_nowhere(link) => "didn't survey {escape(link)}, a link that leads nowhere"
-    :changed("/") => "/ changed during the run"
-    :changed(folder) => "{escape(folder.trim_suffix("/"))} changed during the run"
   }
 }
 

@@ -1,5 +1,3 @@
-import io
-
 test "a folder that changed is one place, though it couldn't be read either" {
   gaps: List<Gap> = [
     :unreadable(io.Error { path: "/store/42", reason: :denied }),
