@@ -1,12 +1,9 @@
 // Notices whether the store is still where it was. Its own stamp doesn't show that a folder above
 // it has been replaced, or that a link on the way now leads elsewhere.
-import file_details
 import io
 import system
-import ./names
+import ./links
 import ./stamps { Sighting }
-
-const max_links = 40  // Linux follows no more than this in one path.
 
 pub type Site {
   typed: Path,
@@ -70,7 +67,7 @@ pub fn Site.has_moved(self) -> Bool {
 // through a folder that has been pruned, as store/old/.. does.
 pub fn Site.locate(self) -> Path {
   {
-    text = resolve("", @way_in, link_text_at) else fail io.error(@typed, :invalid)
+    text = links.resolve("", @way_in, links.text_at) else fail io.error(@typed, :invalid)
     found = system.any_path("{text}/")
     if not io.exists(found) { fail io.error(@typed, :missing) }
     found
@@ -79,34 +76,4 @@ pub fn Site.locate(self) -> Path {
     if e.reason == :denied { return @typed }
     fail io.error(@typed, e.reason)
   }
-}
-
-// Follows a path from an absolute one, a name at a time, and returns none if its links loop. Unlike
-// the system, it goes on past a missing name. `text_at` is asked about each place on the way.
-pub fn resolve<E>(start: Str, path: Str, text_at: fn(Str) -> Text? fails E) -> Text? {
-  var here: Text = start, links_followed = 0
-  var names_left = List<Text>()  // The next one is last.
-  for part in reverse path.split('/').list() { names_left.push(part) }
-  while names_left.pop() is some(name) {
-    if name is "" | "." { continue }
-    next: Text = if name == ".." { names.parent_folder(here) } else { "{here}/{name}" }
-    if text_at(next) is some(text) {
-      links_followed += 1
-      if links_followed > max_links { return none }
-      if text.starts_with("/") { here = "" }
-      for part in reverse text.split('/').list() { names_left.push(part) }
-    } else {
-      here = next
-    }
-  }
-
-  here
-}
-
-// Returns none unless there's a link at this absolute path, where / is "".
-pub fn link_text_at(path: Str) -> Text? {
-  if path.is_empty() { return none }
-  place = system.any_path(path)
-  if file_details.metadata(place, follow: false)?.kind != :link { return none }
-  system.decode_file_name(file_details.link_target(place))
 }

@@ -5,12 +5,11 @@ import file_trees
 import io
 import system
 import ./gaps { Gap }
+import ./links { is_too_long }
 import ./lookup { Probe }
 import ./names
 import ./site { Site }
 import ./stamps { Sighting, Stamp }
-
-const max_path_bytes = 4095  // This is Linux's PATH_MAX, less the zero that ends a path.
 
 // A broken link leads nowhere, or loops. A special file is a pipe, a socket or a device.
 pub type Kind = regular | link | broken_link | special
@@ -88,8 +87,8 @@ fn Store.record_folder(edit self, path: Str, entry: file_trees.WalkEntry) {
 fn Store.record(edit self, path: Str, event: file_trees.WalkEvent) -> Gap? {
   claim if event is :failed(_) { result is not none }
   claim if event is :found(:link) and result is none {
-    any Store.follow(_, link) returned followed {
-      link == path
+    any links.follow(link) returned followed {
+      identical(link, @system_path(path))
         and followed is some((kind, target))
         and if kind is :file | :folder { "{target}/".starts_with(@site.root) }
     }
@@ -115,7 +114,7 @@ fn Store.record(edit self, path: Str, event: file_trees.WalkEvent) -> Gap? {
 }
 
 fn Store.record_target_of(edit self, link: Str) -> Gap? {
-  followed = @follow(link) catch e { return :unreadable(e) }
+  followed = links.follow(@system_path(link)) catch e { return :unreadable(e) }
   (kind, target) = followed else return :leads_nowhere(link)
   if kind is not :file | :folder { return none }
   if not "{target}/".starts_with(@site.root) { return :leaves_store(link, target) }
@@ -182,7 +181,7 @@ pub fn Store.linked_folders(self, edit gaps: List<Gap>) -> Set<Text> {
 
 // Adds the store's folders that are on this link's way.
 fn Store.trace_link(self, link: Str, edit folders: Set<Text>) {
-  end = site.resolve(names.parent_folder(@absolute(link)), names.file_name(link), place => {
+  end = links.resolve(names.parent_folder(@absolute(link)), names.file_name(link), place => {
     if place.strip_prefix(@site.root) is some(path) and not @files.has(path) { folders.add(path) }
     @link_text_at(place)
   })
@@ -200,7 +199,7 @@ fn Store.link_text_at(self, absolute: Str) -> Text? {
     return system.decode_file_name(text)
   }
 
-  site.link_text_at(absolute)
+  links.text_at(absolute)
 }
 
 // Looks at a regular file that the walk listed, and fails if it has gone.
@@ -267,7 +266,7 @@ fn Store.probe_by_target(self, path: Str) -> Probe? {
   if is_too_long(@system_path(path)) or is_too_long(@system_path(direct)) { return none }
   if @files.get(direct) == :regular { return :file(direct) }
 
-  followed = @follow(direct) catch _ { return none }
+  followed = links.follow(@system_path(direct)) catch _ { return none }
   if followed is none { :no_file } else { none }
 }
 
@@ -283,7 +282,7 @@ fn Store.with_link_replaced(self, path: Str) -> Text? {
 
 // Like a probe, but for the disk as it is now. Returns the path of the file that's found.
 pub fn Store.file_now_at(self, path: Str) -> Text? {
-  some((:file, target)) = @follow(path) else return none
+  some((:file, target)) = links.follow(@system_path(path)) else return none
   target.trim_prefix(@site.root)
 }
 
@@ -298,27 +297,6 @@ fn Store.was_walked_to(self, path: Str) -> Bool {
 
   not @not_entered.has(path)
 }
-
-// Returns the kind and the absolute path of what a path leads to, or none if it leads nowhere.
-fn Store.follow(self, path: Str) -> (system.FileKind, Text)? {
-  claim if succeeds {
-    io.real_path never failed
-      and every io.stat(asked) failed e { e.reason == :invalid and not is_too_long(asked) }
-  }
-
-  start = @system_path(path)
-
-  // A path is invalid if its links form a loop or one of its names is too long, and then nobody can
-  // open it. But if it's too long as a whole, a program that starts further down still could.
-  stat = io.stat(start) catch e {
-    if e.reason != :invalid or is_too_long(start) { fail e }
-    none
-  }
-
-  ((try stat).kind, io.real_path(start))
-}
-
-fn is_too_long(path: Path) -> Bool { system.raw_name_bytes(path.display()).size > max_path_bytes }
 
 // Opens a file that the walk or a probe found. Its path had no links then, so this follows none: a
 // new one might lead to another copy, which would be compared with itself. It starts from the

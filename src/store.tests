@@ -88,9 +88,3 @@ test "a folder that can only be listed is a gap, even if a subfolder comes first
   expect store.files.has("old/01.pdf")
   expect store.probe("old/01.pdf", edit answers, edit gaps) == :unknown
 }
-
-test "a path's length is counted in the bytes that the system gets" {
-  byte = each("a", system.decode_file_name([0xe9]))
-  expect not is_too_long(system.any_path("/{byte.repeat(4094)}"))
-  expect is_too_long(system.any_path("/{byte.repeat(4095)}"))
-}
