@@ -1,6 +1,7 @@
 // A gap is something that a run couldn't see, which makes any command's run incomplete.
 import io
 import ./escaping { escape }
+import ./root
 
 pub type Gap =
   | unreadable(io.Error)
@@ -13,7 +14,7 @@ pub type Gap =
 pub fn warnings_for(gaps: [Gap]) -> Set<Text> {
   changed = Set.of(gaps.filter_map(gap => if gap is :changed(folder) { folder } else { none }))
   Set.of(gaps.filter_map(gap => {
-    if gap is :unreadable(e) and changed.has(e.path) { none } else { warning_for(gap) }
+    if gap is :unreadable(e) and changed.has(root.place_of(e)) { none } else { warning_for(gap) }
   }))
 }
 
@@ -23,7 +24,6 @@ fn warning_for(gap: Gap) -> Text {
     :leaves_store(link, target) =>
       "didn't survey {escape(link)}, a link out of the store to {escape(target)}"
     :leads_nowhere(link) => "didn't survey {escape(link)}, a link that leads nowhere"
-    :changed("/") => "/ changed during the run"
-    :changed(folder) => "{escape(folder.trim_suffix("/"))} changed during the run"
+    :changed(folder) => "{escape(folder)} changed during the run"
   }
 }

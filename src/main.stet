@@ -355,7 +355,7 @@ fn look_again(site: Site, desk: Desk) -> Outcome {
   strays = planning.plan_for(scanned, desk, edit gaps).strays
   scanned.check_folders(edit gaps)
   if gaps.is_empty() and site.locate().display() != folder.display() {
-    gaps.push(:changed(site.root))
+    gaps.push(:changed(site.root.path()))
   }
 
   for stray in strays {
@@ -426,7 +426,7 @@ fn run(options: Options) -> Outcome {
       var outcome = run_refile(folder.path(), desk, refile_options)
       if outcome == :clean { outcome = look_again(site, desk) }
       if outcome == :incomplete or not site.has_moved() { return outcome }
-      conclude([:changed(site.root)], true)
+      conclude([:changed(site.root.path())], true)
     }
   }
 }

@@ -5,8 +5,9 @@ import ./desk { Desk }
 import ./gaps { Gap }
 import ./lookup { Found }
 import ./names { MemberNumber, Naming }
+import ./root { is_outside }
 import ./stamps { Sighting }
-import ./store { Answers, Kind, Store, is_outside, keeps_answers }
+import ./store { Answers, Kind, Store, keeps_answers }
 import ./twins
 
 // The copies are in the order that a survey lists them.
@@ -160,7 +161,7 @@ pub fn plan_for(store: Store, desk: Desk, edit gaps: List<Gap>) -> Plan {
     chosen = found?.path else form.copy_to_recover()
     if is_outside(chosen) {
       // The scan has named the link that leads there, unless that led elsewhere then.
-      if gaps.is_empty() { gaps.push(:changed(store.site.root)) }
+      if gaps.is_empty() { gaps.push(:changed(store.site.root.path())) }
       continue
     }
 

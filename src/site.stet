@@ -3,18 +3,19 @@
 import io
 import system
 import ./links
+import ./root { Root }
 import ./stamps { Sighting }
 
 pub type Site {
   typed: Path,
-  way_in: Text,             // the typed path, made absolute but with its links
-  pub readonly root: Text,  // absolute, with no links, and ending in a slash
-  above: List<Sighting?>,   // from / down to the store's parent
+  way_in: Text,  // the typed path, made absolute but with its links
+  pub readonly root: Root,
+  above: List<Sighting?>,  // from / down to the store's parent
 }
 
 pub fn Site.new(typed: Path) -> Site {
-  root = root_of(typed)
-  Site { typed, way_in: absolute(typed.display()) else root, root, above: folders_above(root) }
+  root = Root(typed)
+  Site { typed, way_in: absolute(typed.display()) else root.path(), root, above: look_above(root) }
 }
 
 // Returns none if the path starts from a working folder that has been removed.
@@ -24,32 +25,22 @@ fn absolute(path: Str) -> Text? {
   "{start}/{path}"
 }
 
-fn root_of(typed: Path) -> Text { "{io.real_path(typed).trim_suffix("/")}/" }
-
-fn folders_above(root: Str) -> List<Sighting?> {
-  var sightings = List<Sighting?>()
-  for at, byte in root.trim_suffix("/").bytes {
-    if byte != '/' { continue }
-
-    // A user can work in a folder without being allowed to get there from /.
-    folder = system.any_path(root[..at + 1])
-    sightings.push(stamps.sighting_at(folder) catch io.Error { reason: :denied, .. } { none })
-  }
-
-  sightings
+fn look_above(root: Root) -> List<Sighting?> {
+  // A user can work in a folder without being allowed to get there from /.
+  root.folders_above().map(folder => {
+    stamps.sighting_at(folder) catch io.Error { reason: :denied, .. } { none }
+  })
 }
 
 // Whether the typed path still leads to this folder, in the same place.
 pub fn Site.still_has(self, top: io.Folder) -> Bool {
-  not @has_moved()
-    and stamps.sighting_at(@typed)?.id == stamps.id_of(top)
-    and root_of(@typed) == @root
+  not @has_moved() and stamps.sighting_at(@typed)?.id == stamps.id_of(top) and Root(@typed) == @root
 }
 
 // Whether a folder above the store has been replaced or moved, even if it's back by now.
 pub fn Site.has_moved(self) -> Bool {
   var has_parent_changed = false
-  for at, later in folders_above(@root) {
+  for at, later in look_above(@root) {
     if later?.id != @above[at]?.id { return true }
     (some(before), some(now)) = (@above[at]?.stamp, later?.stamp) else continue
 

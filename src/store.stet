@@ -8,6 +8,7 @@ import ./gaps { Gap }
 import ./links { is_too_long }
 import ./lookup { Probe }
 import ./names
+import ./root { is_outside }
 import ./site { Site }
 import ./stamps { Sighting, Stamp }
 
@@ -88,9 +89,9 @@ fn Store.record(edit self, path: Str, event: file_trees.WalkEvent) -> Gap? {
   claim if event is :failed(_) { result is not none }
   claim if event is :found(:link) and result is none {
     any links.follow(link) returned followed {
-      identical(link, @system_path(path))
+      identical(link, @site.root.system_path(path))
         and followed is some((kind, target))
-        and if kind is :file | :folder { "{target}/".starts_with(@site.root) }
+        and if kind is :file | :folder { @site.root.contains(target) }
     }
   }
 
@@ -114,14 +115,12 @@ fn Store.record(edit self, path: Str, event: file_trees.WalkEvent) -> Gap? {
 }
 
 fn Store.record_target_of(edit self, link: Str) -> Gap? {
-  followed = links.follow(@system_path(link)) catch e { return :unreadable(e) }
+  followed = links.follow(@site.root.system_path(link)) catch e { return :unreadable(e) }
   (kind, target) = followed else return :leads_nowhere(link)
   if kind is not :file | :folder { return none }
-  if not "{target}/".starts_with(@site.root) { return :leaves_store(link, target) }
-  @targets[link] = "{target}/".trim_prefix(@site.root).trim_suffix("/")
-  if kind == :file and names.file_name(target) != names.file_name(link) {
-    @aliased.add(target.trim_prefix(@site.root))
-  }
+  inside = @site.root.relative(target) else return :leaves_store(link, target)
+  @targets[link] = inside
+  if kind == :file and names.file_name(target) != names.file_name(link) { @aliased.add(inside) }
 
   none
 }
@@ -143,14 +142,14 @@ pub fn Store.check_folders(self, edit gaps: List<Gap>) {
       continue
     }
 
-    if stamp != folder.stamp { gaps.push(:changed(@absolute(folder.path))) }
+    if stamp != folder.stamp { gaps.push(:changed(@site.root.absolute(folder.path))) }
   }
 
   is_in_place = @site.still_has(@top) catch e {
     return gaps.push(:unreadable(@error("", e.reason)))
   }
 
-  if not is_in_place { gaps.push(:changed(@site.root)) }
+  if not is_in_place { gaps.push(:changed(@site.root.path())) }
 }
 
 // Returns none if there's no longer a folder at this path.
@@ -181,10 +180,14 @@ pub fn Store.linked_folders(self, edit gaps: List<Gap>) -> Set<Text> {
 
 // Adds the store's folders that are on this link's way.
 fn Store.trace_link(self, link: Str, edit folders: Set<Text>) {
-  end = links.resolve(names.parent_folder(@absolute(link)), names.file_name(link), place => {
-    if place.strip_prefix(@site.root) is some(path) and not @files.has(path) { folders.add(path) }
-    @link_text_at(place)
-  })
+  end = links.resolve(
+    names.parent_folder(@site.root.absolute(link)),
+    names.file_name(link),
+    place => {
+      if @site.root.relative(place) is some(path) and not @files.has(path) { folders.add(path) }
+      @link_text_at(place)
+    },
+  )
 
   // The scan got to the end of this link, so a loop is new.
   if end is none { fail @error(link, :changed) }
@@ -192,8 +195,8 @@ fn Store.trace_link(self, link: Str, edit folders: Set<Text>) {
 
 // Returns none unless there's a link at this absolute path, which has no link on the way.
 fn Store.link_text_at(self, absolute: Str) -> Text? {
-  if @site.root.starts_with("{absolute}/") { return none }
-  if absolute.strip_prefix(@site.root) is some(path) {
+  if @site.root.is_reached_through(absolute) { return none }
+  if @site.root.relative(absolute) is some(path) {
     if @files.get(path) != :link { return none }
     text = file_details.link_target_in(@top, path) catch e { fail @error(path, e.reason) }
     return system.decode_file_name(text)
@@ -263,10 +266,13 @@ fn Store.ask_system(self, path: Str, edit gaps: List<Gap>) -> Probe {
 fn Store.probe_by_target(self, path: Str) -> Probe? {
   direct = try @with_link_replaced(path)
   if not @was_walked_to(direct) { return none }
-  if is_too_long(@system_path(path)) or is_too_long(@system_path(direct)) { return none }
+  if is_too_long(@site.root.system_path(path)) or is_too_long(@site.root.system_path(direct)) {
+    return none
+  }
+
   if @files.get(direct) == :regular { return :file(direct) }
 
-  followed = links.follow(@system_path(direct)) catch _ { return none }
+  followed = links.follow(@site.root.system_path(direct)) catch _ { return none }
   if followed is none { :no_file } else { none }
 }
 
@@ -282,8 +288,8 @@ fn Store.with_link_replaced(self, path: Str) -> Text? {
 
 // Like a probe, but for the disk as it is now. Returns the path of the file that's found.
 pub fn Store.file_now_at(self, path: Str) -> Text? {
-  some((:file, target)) = links.follow(@system_path(path)) else return none
-  target.trim_prefix(@site.root)
+  some((:file, target)) = links.follow(@site.root.system_path(path)) else return none
+  @site.root.relative(target) else target
 }
 
 fn Store.was_walked_to(self, path: Str) -> Bool {
@@ -322,14 +328,5 @@ pub fn Store.open(self, path: Str) -> io.File {
 }
 
 pub fn Store.error(self, path: Str, reason: system.FsError) -> io.Error {
-  io.error(@system_path(path), reason)
+  @site.root.error(path, reason)
 }
-
-pub fn is_outside(path: Str) -> Bool { path.starts_with("/") }
-
-fn Store.absolute(self, path: Str) -> Text {
-  if is_outside(path) { path } else { "{@site.root}{path}" }
-}
-
-// This isn't confined to the store, because the desk's software follows links wherever they lead.
-fn Store.system_path(self, path: Str) -> Path { system.any_path(@absolute(path)) }
