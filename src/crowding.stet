@@ -1,7 +1,7 @@
 // Works out how full the folders would be if every form were filed by one scheme.
+import ./listing { Kind }
 import ./names { MemberNumber, Naming }
 import ./schemes { Scheme }
-import ./store { Kind }
 
 // Whether `forms` has the name of each regular file that has a member number, and no other.
 spec fn are_the_forms(forms: Set<Text>, files: Map<Text, Kind>, naming: Naming) -> Bool {

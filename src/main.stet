@@ -8,6 +8,7 @@ import ./crowding
 import ./crowding_report
 import ./desk { Desk }
 import ./gaps { Gap, warnings_for }
+import ./listing
 import ./moving { Mover }
 import ./names { Naming }
 import ./planning { Plan, Stray }
@@ -104,7 +105,7 @@ spec fn store_stood_still() -> Bool {
 fn run_survey(folder: Path, desk: Desk, options: SurveyOptions) -> Outcome {
   // A survey that couldn't see everything says so.
   claim if succeeds and result != :incomplete {
-    store.walk_saw_everything() and every survey.class_files(_, _, _) returned findings {
+    listing.walk_saw_everything() and every survey.class_files(_, _, _) returned findings {
       every finding in findings { finding.is_settled() }
     }
   }
@@ -117,7 +118,7 @@ fn run_survey(folder: Path, desk: Desk, options: SurveyOptions) -> Outcome {
   claim if succeeds and result != :incomplete {
     any survey.class_files(_, _, _) returned findings {
       any store.scan(_, _) returned scanned {
-        is_clean = twins.are_absent(scanned.files, desk.naming)
+        is_clean = twins.are_absent(scanned.listing.files, desk.naming)
           and every finding in findings { holds_nothing_out_of_reach(finding.class) }
         result == if is_clean { :clean } else { :needs_attention }
       }
@@ -126,12 +127,12 @@ fn run_survey(folder: Path, desk: Desk, options: SurveyOptions) -> Outcome {
 
   // It's never clean while two forms' names differ only in case.
   claim if succeeds and result == :clean {
-    any store.scan(_, _) returned scanned { twins.are_absent(scanned.files, desk.naming) }
+    any store.scan(_, _) returned scanned { twins.are_absent(scanned.listing.files, desk.naming) }
   }
 
   var gaps = List<Gap>()
   scanned = store.scan(folder, edit gaps)
-  twin_paths = twins.paths_in(scanned.files, desk.naming)
+  twin_paths = twins.paths_in(scanned.listing.files, desk.naming)
   findings = survey.class_files(scanned, desk, edit gaps)
   scanned.check_folders(edit gaps)
   io.with_stdout(add => {
@@ -151,7 +152,7 @@ fn run_survey(folder: Path, desk: Desk, options: SurveyOptions) -> Outcome {
 
 fn run_trial(folder: Path, naming: Naming, proposals: [Scheme], options: TrialOptions) -> Outcome {
   claim if succeeds and result != :incomplete {
-    store.walk_saw_everything() and store_stood_still()
+    listing.walk_saw_everything() and store_stood_still()
   }
 
   // Each scheme is measured on the numbers just as they were read from the scanned files' names.
@@ -163,14 +164,14 @@ fn run_trial(folder: Path, naming: Naming, proposals: [Scheme], options: TrialOp
     any crowding.numbers_of_forms(its_files, its_naming) returned numbers {
       its_naming == naming
         and numbers == measured
-        and any store.scan(_, _) returned scanned { identical(scanned.files, its_files) }
+        and any store.scan(_, _) returned scanned { identical(scanned.listing.files, its_files) }
     }
   }
 
   var gaps = List<Gap>(), leaves_forms_out = false
   scanned = store.scan(folder, edit gaps)
   scanned.check_folders(edit gaps)
-  files = scanned.files
+  files = scanned.listing.files
   numbers = crowding.numbers_of_forms(files, naming)
   io.write_stdout("{crowding_report.heading(numbers, files.size)}\n")
   for scheme in proposals {
@@ -198,10 +199,10 @@ spec fn has_moved_out_of(folder: Str, strays: [Stray]) -> Bool {
 // below each folder there, so that none of them was empty to begin with.
 spec fn has_emptied(folder: Str, scanned: Store, strays: [Stray]) -> Bool {
   has_moved_out_of(folder, strays)
-    and (every path in scanned.folder_paths() {
+    and (every path in scanned.listing.folder_paths() {
       if is_below(path, folder) { has_moved_out_of(path, strays) }
     })
-    and every path, _ in scanned.files {
+    and every path, _ in scanned.listing.files {
       if is_below(path, folder) {
         any stray in strays { has_moved(stray) and stray.chosen == path }
       }
@@ -212,7 +213,7 @@ fn run_refile(folder: Path, desk: Desk, options: RefileOptions) -> Outcome {
   // Nothing moves unless the walk and the plan saw everything, and the folders stood still for
   // both.
   claim before apply_plan(_, _, _, _, _, _) {
-    store.walk_saw_everything()
+    listing.walk_saw_everything()
       and store_stood_still()
       and every planning.plan_for(_, _, its_gaps) returned _ { its_gaps.is_empty() }
   }
@@ -342,7 +343,7 @@ fn remove_folders(edit mover: Mover, emptied: [Text], linked: Set<Text>) -> Int 
 // replaced. An old scheme may be retired on this run's word.
 fn look_again(site: Site, desk: Desk) -> Outcome {
   claim if succeeds and result == :clean {
-    store.walk_saw_everything()
+    listing.walk_saw_everything()
       and store_stood_still()
       and any planning.plan_for(_, _, its_gaps) returned plan {
         its_gaps.is_empty() and plan.strays.is_empty()

@@ -3,11 +3,12 @@ import system
 import ./comparing { have_same_bytes }
 import ./desk { Desk }
 import ./gaps { Gap }
+import ./listing { Kind }
 import ./lookup { Found }
 import ./names { MemberNumber, Naming }
 import ./root { is_outside }
 import ./stamps { Sighting }
-import ./store { Answers, Kind, Store, keeps_answers }
+import ./store { Answers, Store, keeps_answers }
 import ./twins
 
 // The copies are in the order that a survey lists them.
@@ -50,7 +51,7 @@ spec fn has_dot_folder(path: Str) -> Bool {
 
 // Whether every link was followed, and `targets` has each file that one led to.
 spec fn has_all_targets(targets: Set<Text>, store: Store, answers: Answers) -> Bool {
-  every link, kind in store.files {
+  every link, kind in store.listing.files {
     if kind == :link {
       store.seen_at(link, answers) is some(seen) and if seen is :file(path) { targets.has(path) }
     }
@@ -93,8 +94,8 @@ spec fn Stray.is_sound(self, store: Store, desk: Desk, answers: Answers) -> Bool
     and if @action is :move(home, _) {
       desk.schemes.size > 0
         and desk.schemes[0].path_for(@number, @name) == home
-        and has_no_file_along(home, store.files)
-        and every link, kind in store.files {
+        and has_no_file_along(home, store.listing.files)
+        and every link, kind in store.listing.files {
           if kind == :link {
             store.seen_at(link, answers) is some(seen) and seen != :file(@chosen)
           }
@@ -110,7 +111,7 @@ spec fn is_at_home(name: Str, store: Store, desk: Desk, answers: Answers) -> Boo
 }
 
 spec fn overlooks_no_form(strays: [Stray], store: Store, desk: Desk, answers: Answers) -> Bool {
-  every path, kind in store.files {
+  every path, kind in store.listing.files {
     name = names.file_name(path)
     if kind == :regular and desk.naming.number_in(name) is not none {
       is_at_home(name, store, desk, answers) or any stray in strays { stray.name == name }
@@ -136,12 +137,12 @@ pub fn plan_for(store: Store, desk: Desk, edit gaps: List<Gap>) -> Plan {
 
   var strays = List<Stray>(), answers: Answers = Map(), compared = Map<Text, Sighting>()
   obstacles = Obstacles {
-    twin_paths: twins.paths_in(store.files, desk.naming),
+    twin_paths: twins.paths_in(store.listing.files, desk.naming),
     link_targets: link_targets(store, edit answers, edit gaps),
-    folders: store.folder_paths(),
+    folders: store.listing.folder_paths(),
   }
 
-  forms = forms_in(store.files, desk.naming)
+  forms = forms_in(store.listing.files, desk.naming)
   for _, form in forms {
     invariant has_all_targets(obstacles.link_targets, store, answers)
     invariant every stray in strays { stray.is_sound(store, desk, answers) }
@@ -227,7 +228,7 @@ fn link_targets(store: Store, edit answers: Answers, edit gaps: List<Gap>) -> Se
   claim has_all_targets(result, store, answers)
 
   var targets = Set<Text>()
-  for path, kind in store.files {
+  for path, kind in store.listing.files {
     if kind == :link and store.probe(path, edit answers, edit gaps) is :file(target) {
       targets.add(target)
     }
@@ -272,7 +273,7 @@ fn action_for(
       and not obstacles.twin_paths.has(form.copies[0])
       and not obstacles.link_targets.has(chosen)
       and not obstacles.folders.has(home)
-      and has_no_file_along(home, store.files)
+      and has_no_file_along(home, store.listing.files)
       and if found is none { were_found_equal(form.copies) and not has_dot_folder(chosen) }
   }
 
@@ -284,7 +285,7 @@ fn action_for(
   }
 
   if obstacles.link_targets.has(chosen) { return :hold(:linked) }
-  if is_blocked(home, store.files, obstacles.folders) { return :hold(:blocked(home)) }
+  if is_blocked(home, store.listing.files, obstacles.folders) { return :hold(:blocked(home)) }
   :move(home, store.sighting_of(chosen))
 }
 

@@ -30,13 +30,13 @@ spec fn gains_a_form(folder: Str, strays: [Stray], unmoved: Set<Text>) -> Bool {
 }
 
 spec fn keeps_a_file(folder: Str, store: Store, strays: [Stray], unmoved: Set<Text>) -> Bool {
-  any path, _ in store.files {
+  any path, _ in store.listing.files {
     is_below(path, folder) and not is_moved(path, strays, unmoved)
   }
 }
 
 spec fn keeps_a_folder(folder: Str, store: Store, strays: [Stray], unmoved: Set<Text>) -> Bool {
-  any path in store.folder_paths() {
+  any path in store.listing.folder_paths() {
     is_below(path, folder) and not loses_a_form(path, strays, unmoved)
   }
 }
@@ -70,10 +70,10 @@ pub fn emptied_folders(store: Store, strays: [Stray], unmoved: Set<Text> = Set()
     add_folders_above(home, edit occupied)
   }
 
-  for path, _ in store.files {
+  for path, _ in store.listing.files {
     invariant every folder: Text {
       occupied.has(folder)
-        == (gains_a_form(folder, strays, unmoved) or any done, _ in store.files {
+        == (gains_a_form(folder, strays, unmoved) or any done, _ in store.listing.files {
           not _rest.has(done) and is_below(done, folder) and not moved.has(done)
         })
     }
@@ -82,7 +82,7 @@ pub fn emptied_folders(store: Store, strays: [Stray], unmoved: Set<Text> = Set()
   }
 
   // A folder that no form leaves stays, even if it's empty.
-  folders = store.folder_paths()
+  folders = store.listing.folder_paths()
   for path in folders {
     invariant every folder: Text {
       occupied.has(folder)

@@ -13,11 +13,11 @@ test "a scan lists every file, and enters no link" {
   file_details.make_symlink("old", "store/new")
   file_details.make_pipe("store/pipe", 0o600)
   var gaps = List<Gap>()
-  expect scan("store", edit gaps).files == Map.of_pairs([
-    ("02.pdf", Kind.regular),
-    ("new", Kind.link),
-    ("old/01.pdf", Kind.regular),
-    ("pipe", Kind.special),
+  expect scan("store", edit gaps).listing.files == Map.of_pairs([
+    ("02.pdf", listing.Kind.regular),
+    ("new", listing.Kind.link),
+    ("old/01.pdf", listing.Kind.regular),
+    ("pipe", listing.Kind.special),
   ])
   expect gaps.is_empty()
 }
@@ -85,6 +85,6 @@ test "a folder that can only be listed is a gap, even if a subfolder comes first
   var gaps = List<Gap>(), answers: Answers = Map()
   store = scan("store", edit gaps)
   expect gaps.has(:unreadable(io.Error { path: "/here/store/old", reason: :denied }))
-  expect store.files.has("old/01.pdf")
+  expect store.listing.files.has("old/01.pdf")
   expect store.probe("old/01.pdf", edit answers, edit gaps) == :unknown
 }

@@ -2,9 +2,10 @@
 import ./comparing { have_same_bytes }
 import ./desk { Desk }
 import ./gaps { Gap }
+import ./listing { Kind }
 import ./lookup { Probe }
 import ./names { MemberNumber }
-import ./store { Answers, Kind, Store, are_all_known, keeps_answers }
+import ./store { Answers, Store, are_all_known, keeps_answers }
 
 // How a hidden copy compares with the one that's found first. A linked copy has the same bytes, but
 // it isn't a spare: a link with another name leads to it, so it may be another form's only copy.
@@ -86,10 +87,11 @@ spec fn Finding.has_earned_likeness(self) -> Bool {
 pub spec fn Finding.is_settled(self) -> Bool { @is_sure and @class is not :hidden(_, :unchecked) }
 
 pub fn class_files(store: Store, desk: Desk, edit gaps: List<Gap>) -> List<Finding> {
-  claim result.map(finding => finding.path) == store.files.keys()
+  claim result.map(finding => finding.path) == store.listing.files.keys()
   claim any answers: Answers {
     every finding in result {
-      store.files.get(finding.path) is some(kind) and finding.is_right(kind, store, desk, answers)
+      store.listing.files.get(finding.path) is some(kind)
+        and finding.is_right(kind, store, desk, answers)
     }
   }
 
@@ -108,10 +110,11 @@ pub fn class_files(store: Store, desk: Desk, edit gaps: List<Gap>) -> List<Findi
   }
 
   var findings = List<Finding>(), answers: Answers = Map()
-  for path, kind in store.files {
+  for path, kind in store.listing.files {
     // Answers are only ever added, so a finding stays right by the later ones.
     invariant every finding in findings {
-      store.files.get(finding.path) is some(its) and finding.is_right(its, store, desk, answers)
+      store.listing.files.get(finding.path) is some(its)
+        and finding.is_right(its, store, desk, answers)
     }
 
     invariant every finding in findings { finding.has_earned_likeness() }
@@ -208,5 +211,5 @@ fn compare(store: Store, hidden: Str, first: Str, edit gaps: List<Gap>) -> Liken
   }
 
   if not are_same { return :different }
-  if store.aliased.has(hidden) { :linked } else { :harmless }
+  if store.listing.aliased.has(hidden) { :linked } else { :harmless }
 }

@@ -1,7 +1,7 @@
 // Two forms are twins if their names differ only in the case of the letters A to Z. A desk that
 // ignores case would take them for one.
+import ./listing { Kind }
 import ./names { Naming, file_name }
-import ./store { Kind }
 
 spec fn is_form(path: Str, files: Map<Text, Kind>, naming: Naming) -> Bool {
   files.get(path) == :regular and naming.number_in(file_name(path)) is not none
