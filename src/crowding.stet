@@ -1,4 +1,5 @@
 // Works out how full the folders would be if every form were filed by one scheme.
+import ./desk { form_at }
 import ./listing { Kind }
 import ./names { MemberNumber, Naming }
 import ./schemes { Scheme }
@@ -34,8 +35,8 @@ pub fn numbers_of_forms(files: Map<Text, Kind>, naming: Naming) -> List<MemberNu
         })
     }
 
-    name = names.file_name(path)
-    if kind == :regular and not seen.has(name) and naming.number_in(name) is some(number) {
+    (name, number) = form_at(path, kind, naming) else continue
+    if not seen.has(name) {
       seen.add(name)
       numbers.push(number)
     }

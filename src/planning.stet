@@ -1,7 +1,7 @@
 // Plans a refile: which copy of each form moves to its place under the first scheme, its home.
 import system
 import ./comparing { have_same_bytes }
-import ./desk { Desk }
+import ./desk { Desk, form_at }
 import ./gaps { Gap }
 import ./listing { Kind }
 import ./lookup { Found }
@@ -195,8 +195,7 @@ fn forms_in(files: Map<Text, Kind>, naming: Naming) -> Map<Text, Form> {
 
   var forms = Map<Text, Form>()
   for path, kind in files {
-    name = names.file_name(path)
-    (:regular, some(number)) = (kind, naming.number_in(name)) else continue
+    (name, number) = form_at(path, kind, naming) else continue
     forms.get_or_insert(name, Form { name, number, copies: [] }).copies.push(path)
   }
 

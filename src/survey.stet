@@ -1,6 +1,6 @@
 // Gives each file in a store its class.
 import ./comparing { have_same_bytes }
-import ./desk { Desk }
+import ./desk { Desk, form_at }
 import ./gaps { Gap }
 import ./listing { Kind }
 import ./lookup { Probe }
@@ -147,8 +147,7 @@ fn class_file(
       and if are_all_known(old answers) { are_all_known(answers) and result.is_settled() }
   }
 
-  name = names.file_name(path)
-  (:regular, some(number)) = (kind, desk.naming.number_in(name))
+  (name, number) = form_at(path, kind, desk.naming)
     else return Finding { path, class: :unrecognized(kind) }
 
   probes = probe_places(store, desk, number, name, edit answers, edit gaps)

@@ -1,5 +1,6 @@
 // Two forms are twins if their names differ only in the case of the letters A to Z. A desk that
 // ignores case would take them for one.
+import ./desk { form_at }
 import ./listing { Kind }
 import ./names { Naming, file_name }
 
@@ -18,11 +19,6 @@ pub spec fn are_absent(files: Map<Text, Kind>, naming: Naming) -> Bool {
   every one: Text {
     every other: Text { not are_twins(one, other, files, naming) }
   }
-}
-
-fn form_name(path: Str, kind: Kind, naming: Naming) -> Str? {
-  name = file_name(path)
-  if kind == :regular and naming.number_in(name) is not none { name } else { none }
 }
 
 // Returns the path of every copy of a form that has a twin.
@@ -48,7 +44,7 @@ pub fn paths_in(files: Map<Text, Kind>, naming: Naming) -> Set<Text> {
       }
     }
 
-    name = form_name(path, kind, naming) else continue
+    (name, _) = form_at(path, kind, naming) else continue
     if ambiguous.has(name.lower_ascii()) { paths.add(path) }
   }
 
@@ -81,7 +77,7 @@ fn ambiguous_names(files: Map<Text, Kind>, naming: Naming) -> Set<Text> {
       }
     }
 
-    name = form_name(path, kind, naming) else continue
+    (name, _) = form_at(path, kind, naming) else continue
     lowered = name.lower_ascii()
     if file_name(first_paths.get_or_insert(lowered, path)) != name { ambiguous.add(lowered) }
   }
