@@ -90,7 +90,7 @@ fn Mover.rename_if_unchanged(self, stray: Stray, home: Str, expected: Sighting) 
   claim if succeeds {
     last stamps.sighting_in(_, stray.chosen) returned some(now)
       and now == expected
-      and last Mover.look_up returned found
+      and last Mover.look_up_now returned found
       and found == stray.found
   }
 
@@ -107,18 +107,14 @@ fn Mover.rename_if_unchanged(self, stray: Stray, home: Str, expected: Sighting) 
 }
 
 fn Mover.fail_if_changed(self, stray: Stray, expected: Sighting) {
-  found = @look_up(stray)
+  found = @look_up_now(stray)
   if stamps.sighting_in(@top, stray.chosen) != expected { fail Failure.copy_changed }
   if found != stray.found { fail Failure.lookup_changed }
 }
 
-fn Mover.look_up(self, stray: Stray) -> Found? {
-  for at, scheme in @desk.schemes {
-    place = scheme.path_for(stray.number, stray.name) else continue
-    if @store.file_now_at(place) is some(path) { return Found { scheme: at, path } }
-  }
-
-  none
+// This asks the disk afresh, since the scan can't show what has changed since the plan.
+fn Mover.look_up_now(self, stray: Stray) -> Found? {
+  @desk.look_up(stray.name, stray.number, (_, place) => @store.file_now_at(place))
 }
 
 // Anything else in a folder's place counts too, and makes the next call fail.

@@ -154,7 +154,7 @@ pub fn plan_for(store: Store, desk: Desk, edit gaps: List<Gap>) -> Plan {
       }
     }
 
-    found = look_up(store, desk, form, edit answers, edit gaps)
+    found = look_up_in_scan(store, desk, form, edit answers, edit gaps)
     prove has_all_targets(obstacles.link_targets, store, answers)
     prove every stray in strays { stray.is_sound(store, desk, answers) }
     if found?.scheme == 0 { continue }
@@ -237,7 +237,7 @@ fn link_targets(store: Store, edit answers: Answers, edit gaps: List<Gap>) -> Se
 }
 
 // Unlike a survey, this stops at the first file, so a later place can't make the plan incomplete.
-fn look_up(
+fn look_up_in_scan(
   store: Store,
   desk: Desk,
   form: Form,
@@ -248,14 +248,9 @@ fn look_up(
   claim keeps_answers(old answers, answers)
   claim if gaps.is_empty() { (old gaps).is_empty() }
 
-  for at, scheme in desk.schemes {
-    place = scheme.path_for(form.number, form.name) else continue
-    if store.probe(place, edit answers, edit gaps) is :file(path) {
-      return Found { scheme: at, path }
-    }
-  }
-
-  none
+  desk.look_up(form.name, form.number, (_, place) => {
+    if store.probe(place, edit answers, edit gaps) is :file(path) { path } else { none }
+  })
 }
 
 fn action_for(

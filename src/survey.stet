@@ -154,6 +154,7 @@ fn class_file(
   class_form(store, path, probes, edit gaps)
 }
 
+// Unlike the desk, this goes on past the first file, to find the copies that it hides.
 fn probe_places(
   store: Store,
   desk: Desk,
@@ -170,13 +171,11 @@ fn probe_places(
     (old gaps).is_empty() and if are_all_known(old answers) { are_all_known(answers) }
   }
 
-  var probes = List<Probe>()
-  for scheme in desk.schemes {
-    probes.push(match scheme.path_for(number, name) {
-      some(place) => store.probe(place, edit answers, edit gaps)
-      none => :no_file
-    })
-  }
+  var probes = List.filled(desk.schemes.size, Probe.no_file)
+  _ = desk.look_up(name, number, (scheme, place) => {
+    probes[scheme] = store.probe(place, edit answers, edit gaps)
+    none
+  })
 
   probes
 }
