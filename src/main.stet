@@ -4,22 +4,21 @@ import file_details
 import io
 import system
 import unix
-import ./crowding
-import ./crowding_report
 import ./desk { Desk }
-import ./gaps { Gap, warnings_for }
+import ./gaps { Gap }
 import ./listing
 import ./moving { Mover }
 import ./names { Naming }
+import ./outcome { Outcome, conclude, report_incomplete }
 import ./planning { Plan, Stray }
 import ./pruning { is_below }
 import ./refile_report
 import ./schemes { Scheme }
 import ./site { Site }
-import ./store { Store }
+import ./store { Store, store_stood_still }
 import ./survey
-import ./survey_report
-import ./twins
+import ./survey_command
+import ./trial_command
 
 // Only `refile --apply` ever changes the store, or any other file.
 claim never uses files except [files.read, apply_plan]
@@ -79,108 +78,12 @@ SurveyOptions is cli.Cli { all as "-a --all" }
 TrialOptions is cli.Cli
 RefileOptions is cli.Cli
 
-table Outcome     | exit_code: u8 {
-  clean           | 0
-  needs_attention | 1
-  failed          | 2
-  incomplete      | 3
-}
-
 type BadScheme { source: Text, mistake: schemes.Mistake }
 
 fn parse_schemes(sources: [Text]) -> List<Scheme> {
   claim if succeeds { result.map(scheme => scheme.source) == sources }
 
   sources.map(source => schemes.parse(source) catch mistake { fail BadScheme { source, mistake } })
-}
-
-spec fn holds_nothing_out_of_reach(class: survey.Class) -> Bool {
-  class is :reachable(_) | :hidden(_, :harmless) | :unrecognized(:link | :special)
-}
-
-spec fn store_stood_still() -> Bool {
-  any store.scan(_, _) returned scanned { scanned.stood_still() }
-}
-
-fn run_survey(folder: Path, desk: Desk, options: SurveyOptions) -> Outcome {
-  // A survey that couldn't see everything says so.
-  claim if succeeds and result != :incomplete {
-    listing.walk_saw_everything() and every survey.class_files(_, _, _) returned findings {
-      every finding in findings { finding.is_settled() }
-    }
-  }
-
-  // So does one whose folders changed, up to the end of its reading.
-  claim if succeeds and result != :incomplete { store_stood_still() }
-  claim before survey.class_files(_, _, _) { store.Store.check_folders never called }
-
-  // Otherwise, it's clean just if the store has no twins, and the desk can reach all that it holds.
-  claim if succeeds and result != :incomplete {
-    any survey.class_files(_, _, _) returned findings {
-      any store.scan(_, _) returned scanned {
-        is_clean = twins.are_absent(scanned.listing.files, desk.naming)
-          and every finding in findings { holds_nothing_out_of_reach(finding.class) }
-        result == if is_clean { :clean } else { :needs_attention }
-      }
-    }
-  }
-
-  // It's never clean while two forms' names differ only in case.
-  claim if succeeds and result == :clean {
-    any store.scan(_, _) returned scanned { twins.are_absent(scanned.listing.files, desk.naming) }
-  }
-
-  var gaps = List<Gap>()
-  scanned = store.scan(folder, edit gaps)
-  twin_paths = twins.paths_in(scanned.listing.files, desk.naming)
-  findings = survey.class_files(scanned, desk, edit gaps)
-  scanned.check_folders(edit gaps)
-  io.with_stdout(add => {
-    for finding in findings {
-      has_twin = twin_paths.has(finding.path)
-      if options.all or has_twin or not finding.is_sure or finding.class is not :reachable(_) {
-        add(survey_report.line_for(finding, has_twin, desk.naming))
-      }
-    }
-
-    add(survey_report.summary(findings, desk.schemes.size))
-  })
-
-  has_trouble = findings.any(finding => survey.needs_attention(finding.class))
-  conclude(gaps, has_trouble or not twin_paths.is_empty())
-}
-
-fn run_trial(folder: Path, naming: Naming, proposals: [Scheme], options: TrialOptions) -> Outcome {
-  claim if succeeds and result != :incomplete {
-    listing.walk_saw_everything() and store_stood_still()
-  }
-
-  // Each scheme is measured on the numbers just as they were read from the scanned files' names.
-  claim if succeeds {
-    every scheme in proposals { crowding.measure(scheme, _) returned _ }
-  }
-
-  claim before crowding.measure(_, measured) {
-    any crowding.numbers_of_forms(its_files, its_naming) returned numbers {
-      its_naming == naming
-        and numbers == measured
-        and any store.scan(_, _) returned scanned { identical(scanned.listing.files, its_files) }
-    }
-  }
-
-  var gaps = List<Gap>(), leaves_forms_out = false
-  scanned = store.scan(folder, edit gaps)
-  scanned.check_folders(edit gaps)
-  files = scanned.listing.files
-  numbers = crowding.numbers_of_forms(files, naming)
-  io.write_stdout("{crowding_report.heading(numbers, files.size)}\n")
-  for scheme in proposals {
-    measured = crowding.measure(scheme, numbers)
-    io.write_stdout("\n{crowding_report.section(scheme, measured, options.top)}\n")
-    if measured.too_short > 0 { leaves_forms_out = true }
-  }
-
-  conclude(gaps, leaves_forms_out)
 }
 
 spec fn has_moved(stray: Stray) -> Bool {
@@ -232,7 +135,7 @@ fn run_refile(folder: Path, desk: Desk, options: RefileOptions) -> Outcome {
   plan = planning.plan_for(scanned, desk, edit gaps)
   linked = if options.prune and gaps.is_empty() { scanned.linked_folders(edit gaps) } else { Set() }
   scanned.check_folders(edit gaps)
-  if not gaps.is_empty() { return conclude(gaps, true) }
+  if not gaps.is_empty() { return report_incomplete(gaps) }
   if options.apply {
     return apply_plan(folder, scanned, desk, plan, options.prune, linked)
   }
@@ -366,24 +269,6 @@ fn look_again(site: Site, desk: Desk) -> Outcome {
   conclude(gaps, not strays.is_empty())
 }
 
-// Warns of anything that the run couldn't see, which outranks whatever it found.
-fn conclude(gaps: [Gap], needs_attention: Bool) -> Outcome {
-  claim if succeeds { (result == :incomplete) == not gaps.is_empty() }
-  claim if succeeds {
-    (result == :clean) == (gaps.is_empty() and not needs_attention)
-  }
-
-  if gaps.is_empty() {
-    return if needs_attention { :needs_attention } else { :clean }
-  }
-
-  warnings = warnings_for(gaps)
-  for warning in warnings { io.print_error("buckets: {warning}") }
-  places = warnings.size.with_noun("place", "places")
-  io.write_stdout("INCOMPLETE: {places} couldn't be examined\n")
-  :incomplete
-}
-
 fn run(options: Options) -> Outcome {
   // A survey uses the naming and the schemes that were typed, in that order.
   claim before survey.class_files(_, desk, _) {
@@ -393,7 +278,7 @@ fn run(options: Options) -> Outcome {
   }
 
   // So does a trial.
-  claim before run_trial(_, its_naming, proposals, _) {
+  claim before trial_command.run(_, its_naming, proposals, _) {
     options.command is :trial(_, sources, _)
       and proposals.map(scheme => scheme.source) == sources
       and its_naming == Naming { prefix: options.prefix, digit_counts: options.digits }
@@ -415,10 +300,13 @@ fn run(options: Options) -> Outcome {
 
   naming = Naming { prefix: options.prefix, digit_counts: options.digits }
   match options.command {
-    :survey(folder, sources, survey_options) =>
-      run_survey(folder.path(), Desk { naming, schemes: parse_schemes(sources) }, survey_options)
+    :survey(folder, sources, survey_options) => survey_command.run(
+      folder.path(),
+      Desk { naming, schemes: parse_schemes(sources) },
+      survey_options.all,
+    )
     :trial(folder, sources, trial_options) =>
-      run_trial(folder.path(), naming, parse_schemes(sources), trial_options)
+      trial_command.run(folder.path(), naming, parse_schemes(sources), trial_options.top)
     :refile(folder, sources, refile_options) => {
       desk = Desk { naming, schemes: parse_schemes(sources) }
       if not refile_options.apply { return run_refile(folder.path(), desk, refile_options) }
@@ -427,7 +315,7 @@ fn run(options: Options) -> Outcome {
       var outcome = run_refile(folder.path(), desk, refile_options)
       if outcome == :clean { outcome = look_again(site, desk) }
       if outcome == :incomplete or not site.has_moved() { return outcome }
-      conclude([:changed(site.root.path())], true)
+      report_incomplete([:changed(site.root.path())])
     }
   }
 }

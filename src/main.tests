@@ -6,7 +6,7 @@ import ./contents
 import ./helpers { keeping_time, let_disk_clock_tick, remove_trees, run_during, with_tool }
 import ./model { Era, Eras, Folder, Model, Oddities, Scan, folder_for }
 
-const survey_command = `survey store {last:2} {first:2}/{first:3-4} .`
+const usual_survey = `survey store {last:2} {first:2}/{first:3-4} .`
 
 fn write_sample_store() {
   write_file("store/45/0012345-w4.pdf", "signed")
@@ -34,18 +34,18 @@ test "a survey lists what isn't reachable, and sums up" with scenarios {
     """
   with_tool(() => {
     write_sample_store()
-    expect run_command(survey_command) == CommandResult { exit_code: 1, stdout }
+    expect run_command(usual_survey) == CommandResult { exit_code: 1, stdout }
   })
 }
 
 test "harmless copies leave a store clean, if the naming options fit it" with scenarios {
   with_tool(() => {
     for path in ["store/42/M0042.pdf", "store/M0042.pdf"] { write_file(path, "signed") }
-    result = run_command("{survey_command} --all --prefix M --digits 4 --digits 7")
+    result = run_command("{usual_survey} --all --prefix M --digits 4 --digits 7")
     expect result.exit_code == 0
     expect result.stdout.starts_with("reachable\t42/M0042.pdf\tfound by scheme 1\n")
 
-    misread = run_command("{survey_command} {each("", "--prefix M --digits 2")}")
+    misread = run_command("{usual_survey} {each("", "--prefix M --digits 2")}")
     expect misread.exit_code == 1 and misread.stdout.contains("  2 unrecognized")
   })
 }
@@ -150,7 +150,7 @@ test "a folder that can be searched but not read still hides later copies" with 
     for path in ["store/42/0042.pdf", "store/0042.pdf"] { write_file(path, "") }
     file_details.chmod("store/42/0042.pdf", 0)
     file_details.chmod("store/42", 0o111)
-    result = run_command(survey_command)
+    result = run_command(usual_survey)
     expect result.exit_code == 3
     expect result.stdout.starts_with("hidden\t0042.pdf\tnot compared with 42/0042.pdf\n")
   })
@@ -160,7 +160,7 @@ test "a survey that's locked out of a folder says what it isn't sure of" with sc
   with_tool(() => {
     for path in ["store/42/0042.pdf", "store/0042.pdf"] { write_file(path, "") }
     file_details.chmod("store/42", 0)
-    result = run_command(survey_command)
+    result = run_command(usual_survey)
     expect result.exit_code == 3
     expect result.stdout.starts_with("reachable\t0042.pdf\tunsure: found by scheme 3\n")
     expect result.stdout.contains("\nINCOMPLETE")
@@ -174,7 +174,7 @@ test "a form isn't reachable for sure in a folder that can only be listed" with 
   with_tool(() => {
     write_file("store/42/0042.pdf", "signed")
     file_details.chmod("store/42", 0o444)
-    result = run_command(survey_command)
+    result = run_command(usual_survey)
     expect result.exit_code == 3
     expect result.stdout.starts_with("misplaced\t42/0042.pdf\tunsure: lost")
     expect result.stderr.starts_with(
@@ -223,7 +223,7 @@ test "an unreadable first copy is reported once, and leaves the others unchecked
   with_tool(() => {
     for folder in ["42/", "00/42/", ""] { write_file("store/{folder}0042.pdf", "signed") }
     file_details.chmod("store/42/0042.pdf", 0)
-    expect run_command(survey_command) == CommandResult { exit_code: 3, stdout, stderr }
+    expect run_command(usual_survey) == CommandResult { exit_code: 3, stdout, stderr }
   })
 }
 
@@ -248,11 +248,11 @@ test "pipes and links in the store leave it clean, unless a link leads nowhere" 
     file_details.make_symlink("0043.pdf", "store/pipe")
     file_details.make_symlink(".", "store/top")
     file_details.make_pipe("store/0043.pdf", 0o600)
-    expect run_command(survey_command) == CommandResult { stdout }
+    expect run_command(usual_survey) == CommandResult { stdout }
 
     target = each("gone", "broken", "top/broken", "0042.pdf/page", "a".repeat(300))
     file_details.make_symlink(system.any_path(target), "store/broken")
-    result = run_command(each(survey_command, "trial store ."))
+    result = run_command(each(usual_survey, "trial store ."))
     expect result.exit_code == 3
     expect result.stderr == "buckets: didn't survey broken, a link that leads nowhere\n"
     expect result.stdout.ends_with("\nINCOMPLETE: 1 place couldn't be examined\n")
@@ -294,7 +294,7 @@ test "a hidden copy isn't harmless if it's the only copy of another form" with s
   with_tool(() => {
     for path in ["store/42/0042.pdf", "store/0042.pdf"] { write_file(path, "signed") }
     file_details.make_symlink("../0042.pdf", "store/42/0042-w4.pdf")
-    expect run_command(survey_command) == CommandResult { exit_code: 1, stdout }
+    expect run_command(usual_survey) == CommandResult { exit_code: 1, stdout }
   })
 }
 
@@ -310,7 +310,7 @@ test "a link that leaves the store or can't be followed makes a run incomplete" 
     for path in ["store/0042.pdf", "archive/forms/0043.pdf"] { write_file(path, "") }
     file_details.make_symlink("../archive/forms", "store/moved")
     if is_locked { file_details.chmod("archive", 0) }
-    result = run_command(each(survey_command, "trial store ."))
+    result = run_command(each(usual_survey, "trial store ."))
     expect result.exit_code == 3 and result.stderr == stderr
     expect result.stdout.ends_with("\nINCOMPLETE: 1 place couldn't be examined\n")
   })
@@ -324,7 +324,7 @@ test "a copy that's written during the comparison isn't called harmless" with sc
   new_text = each("B{middle}y", "")
   with_tool(() => {
     results = run_during(
-      survey_command,
+      usual_survey,
       () => {
         for path in ["store/42/0042.pdf", "store/0042.pdf"] { write_file(path, "A{middle}y") }
         write_file(written, "A{middle}x")
@@ -349,7 +349,7 @@ test "a write during the comparison is noticed though it puts the file's time ba
   middle = "-".repeat(contents.default_chunk_bytes)
   with_tool(() => {
     results = run_during(
-      survey_command,
+      usual_survey,
       () => {
         write_file("store/42/0042.pdf", "A{middle}y")
         write_file("store/0042.pdf", "A{middle}x")
@@ -372,7 +372,7 @@ test "whatever is written to a copy, its verdict was true before the write or af
   keeps_time = each(true, false)
   with_tool(() => {
     results = run_during(
-      survey_command,
+      usual_survey,
       () => {
         for path in ["store/42/0042.pdf", "store/0042.pdf"] { write_file(path, same) }
         write_file(written.display(), old_text)
@@ -400,7 +400,7 @@ test "a link that's changed during a survey doesn't make two copies reachable" w
   with_tool(() => {
     write_file("store/a/0042.pdf", "signed")
     write_file("store/b/0042.pdf", "a draft")
-    for result in run_during(survey_command, () => point_link_at("a"), () => point_link_at("b")) {
+    for result in run_during(usual_survey, () => point_link_at("a"), () => point_link_at("b")) {
       expect result.stdout.contains("  1 reachable")
       expect (result.exit_code, result.stderr) is (1, "")
         | (3, "buckets: /here/store changed during the run\n")
@@ -417,7 +417,7 @@ test "a copy isn't compared with itself if a link to it replaces the first" with
 
   with_tool(() => {
     results = run_during(
-      survey_command,
+      usual_survey,
       () => {
         io.remove_tree("store")
         write_file("store/42/0042.pdf", "a draft")
@@ -462,7 +462,7 @@ test "a run that misses a form because it's moved is incomplete" with scenarios 
 // A move from or to `away` adds or removes an entry, and one within a folder renames it.
 test "whatever is moved, a run is true of one moment, or names the folders once each"
     with scenarios {
-  command = each(survey_command, `trial store {last:2}`)
+  command = each(usual_survey, `trial store {last:2}`)
   folders = ["away/", "store/", "store/00/43/", "store/99/"]
   (source, destination) = (each(folders), each(folders))
   (from, to) = ("{source}0043", "{destination}0043-w4")
@@ -529,7 +529,7 @@ test "a change to a folder counts until the last copy has been compared" with sc
     """
   with_tool(() => {
     results = run_during(
-      survey_command,
+      usual_survey,
       () => {
         for path in ["store/42/0042.pdf", "store/0042.pdf"] { write_file(path, "signed") }
       },
@@ -785,7 +785,7 @@ test "an incomplete survey still lists names that differ only in case" with scen
   with_tool(() => {
     for path in ["store/42/0042.PDF", "store/0042.pdf"] { write_file(path, "") }
     file_details.make_symlink("gone", "store/new")
-    result = run_command(survey_command)
+    result = run_command(usual_survey)
     expect result.exit_code == 3 and result.stdout.count("differs only in case\n") == 2
   })
 }

@@ -8,6 +8,10 @@ pub spec fn Store.stood_still(self) -> Bool {
   }
 }
 
+pub spec fn store_stood_still() -> Bool {
+  any scan(_, _) returned scanned { scanned.stood_still() }
+}
+
 // A form that's moved behind the walk is missed, so a run calls this after the last of its reading.
 pub fn Store.check_folders(self, edit gaps: List<Gap>) {
   claim if gaps.is_empty() { (old gaps).is_empty() and @stood_still() }
