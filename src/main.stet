@@ -10,8 +10,8 @@ import ./listing
 import ./moving { Mover }
 import ./names { Naming }
 import ./outcome { Outcome, conclude, report_incomplete }
-import ./planning { Plan, Stray }
-import ./pruning { is_below }
+import ./planning { Plan, Pruning, Stray }
+import ./pruning { emptied_folders, is_below, sweep }
 import ./refile_report
 import ./schemes { Scheme }
 import ./site { Site }
@@ -23,7 +23,7 @@ import ./trial_command
 // Only `refile --apply` ever changes the store, or any other file.
 claim never uses files except [files.read, apply_plan]
 
-claim before apply_plan(_, _, _, _, _, _) {
+claim before apply_plan(_, _, _, _) {
   any cli.read<Options>(_, _, _, _, _) returned options {
     options.command is :refile(_, _, refile_options) and refile_options.apply
   }
@@ -115,45 +115,34 @@ spec fn has_emptied(folder: Str, scanned: Store, strays: [Stray]) -> Bool {
 fn run_refile(folder: Path, desk: Desk, options: RefileOptions) -> Outcome {
   // Nothing moves unless the walk and the plan saw everything, and the folders stood still for
   // both.
-  claim before apply_plan(_, _, _, _, _, _) {
+  claim before apply_plan(_, _, _, _) {
     listing.walk_saw_everything()
       and store_stood_still()
-      and every planning.plan_for(_, _, its_gaps) returned _ { its_gaps.is_empty() }
+      and every planning.plan_for(_, _, _, its_gaps) returned _ { its_gaps.is_empty() }
   }
 
-  claim before planning.plan_for(_, _, _) { store.Store.check_folders never called }
+  claim before planning.plan_for(_, _, _, _) { store.Store.check_folders never called }
 
   // It's clean only if each form that the plan found away from home has been moved.
   claim if succeeds and result == :clean {
-    any planning.plan_for(_, _, its_gaps) returned plan {
+    any planning.plan_for(_, _, _, its_gaps) returned plan {
       its_gaps.is_empty() and have_all_moved(plan.strays)
     }
   }
 
   var gaps = List<Gap>()
   scanned = store.scan(folder, edit gaps)
-  plan = planning.plan_for(scanned, desk, edit gaps)
-  linked = if options.prune and gaps.is_empty() { scanned.linked_folders(edit gaps) } else { Set() }
+  plan = planning.plan_for(scanned, desk, options.prune, edit gaps)
   scanned.check_folders(edit gaps)
   if not gaps.is_empty() { return report_incomplete(gaps) }
-  if options.apply {
-    return apply_plan(folder, scanned, desk, plan, options.prune, linked)
-  }
+  if options.apply { return apply_plan(folder, scanned, desk, plan) }
 
-  emptied = if options.prune { pruning.emptied_folders(scanned, plan.strays) } else { none }
-  io.write_stdout(refile_report.preview(plan, emptied, linked))
+  io.write_stdout(refile_report.preview(scanned, plan))
   if plan.strays.is_empty() { :clean } else { :needs_attention }
 }
 
 // Each line is written before the next change, so this stops as soon as the output is lost.
-fn apply_plan(
-  folder: Path,
-  scanned: Store,
-  desk: Desk,
-  plan: Plan,
-  should_prune: Bool,
-  linked: Set<Text>,
-) -> Outcome {
+fn apply_plan(folder: Path, scanned: Store, desk: Desk, plan: Plan) -> Outcome {
   // No file is written, removed or replaced.
   claim never uses files except [
     files.read,
@@ -175,11 +164,11 @@ fn apply_plan(
 
   // Apart from a move's own draft, the only folders that go are those that this run has emptied.
   claim never uses io.Folder.remove_folder_if_empty except [Mover.move, Mover.remove_folder]
-  claim before Mover.remove_folder(_, pruned, its_linked) {
-    should_prune and its_linked == linked and has_emptied(pruned, scanned, plan.strays)
+  claim before Mover.remove_folder(_, pruned, its_pruning) {
+    plan.pruning == its_pruning and has_emptied(pruned, scanned, plan.strays)
   }
 
-  var mover = Mover(folder, scanned, desk, should_prune), tally = refile_report.Tally {}
+  var mover = Mover(folder, scanned, desk, plan), tally = refile_report.Tally {}
   var unmoved = Set<Text>()
   for at, stray in plan.strays {
     invariant tally.moved <= at and if tally.moved == at { have_all_moved(plan.strays[..at]) }
@@ -194,8 +183,7 @@ fn apply_plan(
         unmoved.add(stray.chosen)
         refile_report.failed_line(stray, failure)
       } else {
-        tally.moved += 1
-        if stray.found is none { tally.recovered += 1 }
+        tally.count_move(stray)
         refile_report.moved_line(stray, home)
       }
     })
@@ -207,24 +195,24 @@ fn apply_plan(
     is_synced = false
   }
 
-  if should_prune {
-    emptied = pruning.emptied_folders(scanned, plan.strays, unmoved)
-    tally.removed = remove_folders(edit mover, emptied, linked)
+  if plan.pruning is some(pruning) {
+    emptied = emptied_folders(scanned, plan.strays, unmoved)
+    tally.removed = remove_folders(edit mover, emptied, pruning)
   }
 
-  io.write_stdout(refile_report.summary(plan, tally))
+  io.write_stdout(refile_report.summary(plan, tally, :past))
   if tally.failed > 0 or not is_synced { return :incomplete }
   if tally.moved == plan.strays.size { :clean } else { :needs_attention }
 }
 
 // Returns how many have gone.
-fn remove_folders(edit mover: Mover, emptied: [Text], linked: Set<Text>) -> Int {
-  claim before Mover.remove_folder(_, folder, its_linked) {
-    emptied.has(folder) and its_linked == linked
+fn remove_folders(edit mover: Mover, emptied: [Text], pruning: Pruning) -> Int {
+  claim before Mover.remove_folder(_, folder, its_pruning) {
+    emptied.has(folder) and its_pruning == pruning
   }
 
-  removed = pruning.sweep(emptied, folder => {
-    removal = mover.remove_folder(folder, linked)
+  removed = sweep(emptied, folder => {
+    removal = mover.remove_folder(folder, pruning)
     match removal {
       :removed => io.write_stdout(refile_report.removed_line(folder))
       :kept(obstacle) => io.write_stdout(refile_report.kept_line(folder, obstacle))
@@ -248,7 +236,7 @@ fn look_again(site: Site, desk: Desk) -> Outcome {
   claim if succeeds and result == :clean {
     listing.walk_saw_everything()
       and store_stood_still()
-      and any planning.plan_for(_, _, its_gaps) returned plan {
+      and any planning.plan_for(_, _, _, its_gaps) returned plan {
         its_gaps.is_empty() and plan.strays.is_empty()
       }
   }
@@ -256,7 +244,7 @@ fn look_again(site: Site, desk: Desk) -> Outcome {
   var gaps = List<Gap>()
   folder = site.locate()
   scanned = store.scan(folder, edit gaps)
-  strays = planning.plan_for(scanned, desk, edit gaps).strays
+  strays = planning.plan_for(scanned, desk, false, edit gaps).strays
   scanned.check_folders(edit gaps)
   if gaps.is_empty() and site.locate().display() != folder.display() {
     gaps.push(:changed(site.root.path()))
@@ -285,7 +273,7 @@ fn run(options: Options) -> Outcome {
   }
 
   // And so does a refile.
-  claim before planning.plan_for(_, desk, _) {
+  claim before planning.plan_for(_, desk, _, _) {
     options.command is :refile(_, sources, _)
       and desk.schemes.map(scheme => scheme.source) == sources
       and desk.naming == Naming { prefix: options.prefix, digit_counts: options.digits }

@@ -8,7 +8,7 @@ import ./desk { Desk }
 import ./lookup { Found }
 import ./names { parent_folder }
 import ./permissions { Acl, Permissions }
-import ./planning { Stray }
+import ./planning { Plan, Pruning, Stray }
 import ./pruning { Obstacle }
 import ./stamps { FileId, Sighting }
 import ./store { Store }
@@ -33,7 +33,7 @@ pub type Mover {
   top: io.Folder,  // follows no link, and can't leave the store
   store: read Store,
   desk: read Desk,
-  will_prune: Bool,
+  plan: read Plan,
   unsynced_folders: Set<Text> = Set(),
   are_moves_synced: Bool = true,
 
@@ -44,10 +44,10 @@ pub type Mover {
   left_as: Map<Text, Sighting> = Map(),
 }
 
-pub fn Mover.new(folder: Path, store: Store, desk: Desk, will_prune: Bool) -> Mover {
+pub fn Mover.new(folder: Path, store: Store, desk: Desk, plan: Plan) -> Mover {
   // A chmod can't always make up for the umask: it drops set-group-ID if the group isn't ours.
   _ = ProcessControl.umask(0)
-  Mover { top: io.Folder.open_to_edit(folder), store, desk, will_prune }
+  Mover { top: io.Folder.open_to_edit(folder), store, desk, plan }
 }
 
 // Returns none if the chosen copy has moved home.
@@ -79,7 +79,7 @@ pub fn Mover.move(edit self, stray: Stray, home: Str, planned: Sighting) -> Fail
 
 fn Mover.note_departure_from(edit self, folder: Str) {
   @unsynced_folders.add(folder)
-  if @will_prune and not folder.is_empty() {
+  if @plan.pruning is not none and not folder.is_empty() {
     // Without this sighting, the folder will be kept.
     seen = stamps.folder_sighting_in(@top, folder) catch _ { none }
     if seen is some(now) { @left_as[folder] = now }
@@ -197,9 +197,9 @@ fn try_chown(folder: io.Folder, user: Int?, group: Int) -> Bool {
   true
 }
 
-pub fn Mover.remove_folder(edit self, path: Str, linked: Set<Text>) -> Removal {
+pub fn Mover.remove_folder(edit self, path: Str, pruning: Pruning) -> Removal {
   claim before io.Folder.remove_folder_if_empty(_, removed, _) {
-    removed == path and not linked.has(path)
+    removed == path and not pruning.needed_by_links.has(path)
   }
 
   claim (result == :removed) == (io.Folder.remove_folder_if_empty(_, path) returned true)
@@ -207,7 +207,7 @@ pub fn Mover.remove_folder(edit self, path: Str, linked: Set<Text>) -> Removal {
   {
     // The system may refuse a removal before it looks at what the folder holds.
     if not @top.list_names(path).is_empty() { return :not_emptied }
-    if linked.has(path) { return :kept(:linked) }
+    if pruning.needed_by_links.has(path) { return :kept(:linked) }
 
     // A power cut could undo a move, and leave its form in a folder that has gone.
     if not @are_moves_synced { return :kept(:moves_unsynced) }

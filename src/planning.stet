@@ -27,8 +27,14 @@ pub type Action = move(home: Text, sighting: Sighting) | hold(Hold)
 // A form that isn't at home. It's lost if `found` is none.
 pub data Stray { name: Text, number: MemberNumber, found: Found?, chosen: Text, action: Action }
 
-// The strays are in byte order of their names.
-pub data Plan { form_count: Size, strays: List<Stray> }
+pub data Plan {
+  form_count: Size,
+  strays: List<Stray>,  // in byte order of their names
+  pruning: Pruning?,    // none without --prune
+}
+
+// The folders that the moves empty are to go, apart from those that a link leads to or through.
+pub data Pruning { needed_by_links: Set<Text> }
 
 // What else in the store can stand in a move's way.
 data Obstacles { twin_paths: Set<Text>, link_targets: Set<Text>, folders: Set<Text> }
@@ -120,8 +126,9 @@ spec fn overlooks_no_form(strays: [Stray], store: Store, desk: Desk, answers: An
 }
 
 // The plan is only good if there are no gaps.
-pub fn plan_for(store: Store, desk: Desk, edit gaps: List<Gap>) -> Plan {
+pub fn plan_for(store: Store, desk: Desk, should_prune: Bool, edit gaps: List<Gap>) -> Plan {
   claim if gaps.is_empty() { (old gaps).is_empty() }
+  claim if result.pruning is not none { should_prune }
   claim any answers: Answers {
     every stray in result.strays { stray.is_sound(store, desk, answers) }
   }
@@ -181,7 +188,13 @@ pub fn plan_for(store: Store, desk: Desk, edit gaps: List<Gap>) -> Plan {
   }
 
   strays.sort_by(stray => system.raw_name_bytes(stray.name))
-  Plan { form_count: forms.size, strays }
+  pruning = if should_prune and gaps.is_empty() {
+    Pruning { needed_by_links: store.folders_needed_by_links(edit gaps) }
+  } else {
+    none
+  }
+
+  Plan { form_count: forms.size, strays, pruning }
 }
 
 fn forms_in(files: Map<Text, Kind>, naming: Naming) -> Map<Text, Form> {

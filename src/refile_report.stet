@@ -2,38 +2,44 @@
 import ./escaping { escape }
 import ./moving { Failure }
 import ./planning { Hold, Plan, Stray }
-import ./pruning { Obstacle }
+import ./pruning { Obstacle, emptied_folders, sweep }
+import ./store { Store }
 
-// The moves that recover a lost form are counted in `moved` too. `removed` counts folders, and
-// is none without --prune.
-pub data Tally { moved: Int = 0, recovered: Int = 0, failed: Int = 0, removed: Int? = none }
+// What a refile has done, or would do. The moves that recover a lost form are counted in `moved`
+// too, and `removed` counts folders.
+pub data Tally { moved: Int = 0, recovered: Int = 0, failed: Int = 0, removed: Int = 0 }
 
-// `emptied` is none without --prune.
-pub fn preview(plan: Plan, emptied: List<Text>?, linked: Set<Text>) -> Text {
-  var text = ""
+pub fn Tally.count_move(edit self, stray: Stray) {
+  @moved += 1
+  if stray.found is none { @recovered += 1 }
+}
+
+pub table Tense | moved: Str | recovered: Str | removed: Str {
+  future        | "to move"  | "to recover"   | "to remove"
+  past          | "moved"    | "recovered"    | "removed"
+}
+
+pub fn preview(store: Store, plan: Plan) -> Text {
+  var text = "", tally = Tally {}
   for stray in plan.strays {
     text.add(match stray.action {
-      :move(home, _) => line("move", stray, escape(home))
       :hold(hold) => held_line(stray, hold)
+      :move(home, _) => {
+        tally.count_move(stray)
+        line("move", stray, escape(home))
+      }
     })
   }
 
-  var pruned = ""
-  if emptied is some(folders) {
-    removals = pruning.sweep(folders, folder => {
-      is_linked = linked.has(folder)
-      text.add(if is_linked { kept_line(folder, :linked) } else { "remove\t{escape(folder)}\n" })
-      not is_linked
+  if plan.pruning is some(pruning) {
+    tally.removed = sweep(emptied_folders(store, plan.strays), folder => {
+      is_needed = pruning.needed_by_links.has(folder)
+      text.add(if is_needed { kept_line(folder, :linked) } else { "remove\t{escape(folder)}\n" })
+      not is_needed
     })
-
-    pruned = folder_total(removals, "to remove")
   }
 
-  moves = plan.strays.count(stray => stray.action is :move(_, _))
-  recoveries = plan.strays.count(stray => stray.action is :move(_, _) and stray.found is none)
-  text
-    + totals(plan, "{moves.with_commas()} to move ({recoveries.with_commas()} to recover)")
-    + pruned
+  text + summary(plan, tally, :future)
 }
 
 pub fn moved_line(stray: Stray, home: Str) -> Text { line("moved", stray, escape(home)) }
@@ -81,23 +87,18 @@ fn line(word: Str, stray: Stray, detail: Str) -> Text {
   "{word}\t{escape(stray.chosen)}\t{detail}\n"
 }
 
-pub fn summary(plan: Plan, tally: Tally) -> Text {
-  moves = "{tally.moved.with_commas()} moved ({tally.recovered.with_commas()} recovered)"
-  failures = if tally.failed > 0 { "  {tally.failed.with_commas()} failed\n" } else { "" }
-  pruned = if tally.removed is some(count) { folder_total(count, "removed") } else { "" }
-  totals(plan, moves) + pruned + failures
-}
-
-fn folder_total(count: Int, words: Str) -> Text {
-  "  {count.with_noun("folder", "folders")} {words}\n"
-}
-
-fn totals(plan: Plan, moves: Str) -> Text {
-  """
+pub fn summary(plan: Plan, tally: Tally, tense: Tense) -> Text {
+  var text = """
     {plan.form_count.with_noun("form", "forms")}
       {(plan.form_count - plan.strays.size).with_commas()} at home
-      {moves}
+      {tally.moved.with_commas()} {tense.moved} ({tally.recovered.with_commas()} {tense.recovered})
       {plan.strays.count(stray => stray.action is :hold(_)).with_commas()} held
 
     """
+  if plan.pruning is not none {
+    text.add("  {tally.removed.with_noun("folder", "folders")} {tense.removed}\n")
+  }
+
+  if tally.failed > 0 { text.add("  {tally.failed.with_commas()} failed\n") }
+  text
 }

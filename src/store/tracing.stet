@@ -2,7 +2,7 @@
 part of store
 
 // Returns each folder that a link leads to or through. A link to old/../42 needs old too.
-pub fn Store.linked_folders(self, edit gaps: List<Gap>) -> Set<Text> {
+pub fn Store.folders_needed_by_links(self, edit gaps: List<Gap>) -> Set<Text> {
   claim if gaps.is_empty() { (old gaps).is_empty() }
 
   var folders = Set<Text>()
