@@ -12,12 +12,16 @@ import ./stamps { Stamp }
 pub type Kind = regular | link | broken_link | special
 
 pub type Listing {
-  root: Root,  // what the paths start from
+  root: Root,                                   // what the paths start from
   pub readonly files: Map<Text, Kind> = Map(),  // everything but the folders
-  pub readonly folders: List<ListedFolder>,  // the top, and each that the walk entered
-  pub readonly aliased: Set<Text> = Set(),  // files that a link with another name leads to
-  not_entered: Set<Text> = Set(),  // links, and folders that couldn't be examined
-  targets: Map<Text, Text> = Map(),  // where each link led, if to a file or folder in the store
+  pub readonly folders: List<ListedFolder>,     // the top, and each that the walk entered
+  not_entered: Set<Text> = Set(),               // links, and folders that couldn't be examined
+
+  // Where each link led, if to a file or folder in the store.
+  targets: Map<Text, Text> = Map(),
+
+  // The files that a link with another name leads to.
+  pub readonly linked_by_other_name: Set<Text> = Set(),
 }
 
 // The stamp is from just before the folder was listed, and is none if it had gone by then.
@@ -112,7 +116,9 @@ fn Listing.record_target_of(edit self, link: Str) -> Gap? {
   if kind is not :file | :folder { return none }
   inside = @root.relative(target) else return :leaves_store(link, target)
   @targets[link] = inside
-  if kind == :file and names.file_name(target) != names.file_name(link) { @aliased.add(inside) }
+  if kind == :file and names.file_name(target) != names.file_name(link) {
+    @linked_by_other_name.add(inside)
+  }
 
   none
 }

@@ -137,7 +137,7 @@ fn main() -> u8 {
       io.Error(e) => "{e}"
     }
 
-    return io.report(Outcome.failed.exit_code, "buckets: {system.unquoted_line(message)}")
+    return io.report(Outcome.aborted.exit_code, "buckets: {system.unquoted_line(message)}")
   }
 
   outcome.exit_code

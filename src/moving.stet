@@ -9,7 +9,7 @@ import ./lookup { Found }
 import ./names { parent_folder }
 import ./permissions { Acl, Permissions }
 import ./planning { Plan, Pruning, Stray }
-import ./pruning { Obstacle }
+import ./pruning { KeepReason }
 import ./stamps { FileId, Sighting }
 import ./store { Store }
 
@@ -25,9 +25,12 @@ pub type Failure =
   | unlike_parent(folder: Text)
   | refused(system.FsError)
 
+// What became of a planned move.
+pub type Attempt = moved | failed(Failure)
+
 // What became of a folder that the moves should have emptied. It's `not_emptied` if another program
 // has put something in it, or taken it away.
-pub type Removal = removed | kept(Obstacle) | not_emptied
+pub type Removal = removed | kept(KeepReason) | not_emptied
 
 pub type Mover {
   top: io.Folder,  // follows no link, and can't leave the store
@@ -50,19 +53,18 @@ pub fn Mover.new(folder: Path, store: Store, desk: Desk, plan: Plan) -> Mover {
   Mover { top: io.Folder.open_to_edit(folder), store, desk, plan }
 }
 
-// Returns none if the chosen copy has moved home.
-pub fn Mover.move(edit self, stray: Stray, home: Str, planned: Sighting) -> Failure? {
-  claim if result is none { io.Folder.rename_new(_, stray.chosen, home) returned _ }
+pub fn Mover.move(edit self, stray: Stray, home: Str, planned: Sighting) -> Attempt {
+  claim if result is :moved { io.Folder.rename_new(_, stray.chosen, home) returned _ }
 
   var expected = copy planned
   if @moved_at.get(planned.id) is some(time) { expected.stamp.changed = time }
   @rename_if_unchanged(stray, home, expected) catch failure {
-    return match failure {
+    return :failed(match failure {
       Failure(why) => why
       io.Error { reason: :exists | :not_folder | :link, .. } => :blocked(home)
       io.Error { reason: :cross_device, .. } => :crosses_disks
       io.Error(e) => :refused(e.reason)
-    }
+    })
   }
 
   @are_moves_synced = false
@@ -74,7 +76,7 @@ pub fn Mover.move(edit self, stray: Stray, home: Str, planned: Sighting) -> Fail
     if moved is some(now) { @moved_at[now.id] = now.stamp.changed }
   }
 
-  none
+  :moved
 }
 
 fn Mover.note_departure_from(edit self, folder: Str) {
@@ -207,7 +209,7 @@ pub fn Mover.remove_folder(edit self, path: Str, pruning: Pruning) -> Removal {
   {
     // The system may refuse a removal before it looks at what the folder holds.
     if not @top.list_names(path).is_empty() { return :not_emptied }
-    if pruning.needed_by_links.has(path) { return :kept(:linked) }
+    if pruning.needed_by_links.has(path) { return :kept(:needed_by_link) }
 
     // A power cut could undo a move, and leave its form in a folder that has gone.
     if not @are_moves_synced { return :kept(:moves_unsynced) }

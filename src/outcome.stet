@@ -2,10 +2,11 @@
 import io
 import ./gaps { Gap, warnings_for }
 
+// A run is aborted if it can't go on. A move that fails only makes it incomplete.
 pub table Outcome | exit_code: u8 {
   clean           | 0
   needs_attention | 1
-  failed          | 2
+  aborted         | 2
   incomplete      | 3
 }
 

@@ -5,7 +5,7 @@ import ./planning { Stray }
 import ./store { Store }
 
 // Why an emptied folder has to stay.
-pub type Obstacle = changed | linked | moves_unsynced | refused(system.FsError)
+pub type KeepReason = changed | needed_by_link | moves_unsynced | refused(system.FsError)
 
 pub spec fn is_below(path: Str, folder: Str) -> Bool {
   folder.size < path.size and path[folder.size] == '/' and path[..folder.size] == folder

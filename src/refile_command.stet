@@ -38,12 +38,14 @@ pub fn apply(folder: Path, desk: Desk, should_prune: Bool) -> Outcome {
   // from home has been moved.
   claim before look_again(_, _) {
     any planning.plan_for(_, _, _, its_gaps) returned plan {
-      its_gaps.is_empty() and have_all_moved(plan.strays)
+      its_gaps.is_empty() and were_all_moved_home(plan.strays)
     }
   }
 
   claim if succeeds and result == :clean {
-    apply_plan returned :clean and look_again returned :clean and last Site.has_moved returned false
+    apply_plan returned :clean
+      and look_again returned :clean
+      and last Site.has_folder_above_moved returned false
   }
 
   site = Site(folder)
@@ -54,7 +56,7 @@ pub fn apply(folder: Path, desk: Desk, should_prune: Bool) -> Outcome {
   var outcome = apply_plan(folder, scanned, desk, plan)
   _ = (take scanned, take plan)  // The second look needs as much memory again.
   if outcome == :clean { outcome = look_again(site, desk) }
-  if outcome != :incomplete and site.has_moved() {
+  if outcome != :incomplete and site.has_folder_above_moved() {
     outcome = report_incomplete([:changed(site.root.path())])
   }
 
@@ -94,7 +96,7 @@ fn apply_plan(folder: Path, scanned: Store, desk: Desk, plan: Plan) -> Outcome {
     plan.strays.has(moved) and moved.action is :move(home, _) and home == to
   }
 
-  claim if succeeds and result == :clean { have_all_moved(plan.strays) }
+  claim if succeeds and result == :clean { were_all_moved_home(plan.strays) }
 
   // Apart from a move's own draft, the only folders that go are those that this run has emptied.
   claim never uses io.Folder.remove_folder_if_empty except [Mover.move, Mover.remove_folder]
@@ -124,20 +126,23 @@ fn apply_plan(folder: Path, scanned: Store, desk: Desk, plan: Plan) -> Outcome {
 fn make_moves(edit mover: Mover, strays: [Stray], edit unmoved: Set<Text>) -> Tally {
   var tally = Tally {}
   for at, stray in strays {
-    invariant tally.moved <= at and if tally.moved == at { have_all_moved(strays[..at]) }
+    invariant tally.moved <= at and if tally.moved == at { were_all_moved_home(strays[..at]) }
     invariant every done in strays[..at] {
-      if done.action is :move(_, _) { unmoved.has(done.chosen) or has_moved(done) }
+      if done.action is :move(_, _) { unmoved.has(done.chosen) or was_moved_home(done) }
     }
 
     io.write_stdout(match stray.action {
       :hold(hold) => refile_report.held_line(stray, hold)
-      :move(home, sighting) => if mover.move(stray, home, sighting) is some(failure) {
-        tally.failed += 1
-        unmoved.add(stray.chosen)
-        refile_report.failed_line(stray, failure)
-      } else {
-        tally.count_move(stray)
-        refile_report.moved_line(stray, home)
+      :move(home, sighting) => match mover.move(stray, home, sighting) {
+        :moved => {
+          tally.count_move(stray)
+          refile_report.moved_line(stray, home)
+        }
+        :failed(failure) => {
+          tally.failed += 1
+          unmoved.add(stray.chosen)
+          refile_report.failed_line(stray, failure)
+        }
       }
     })
   }
@@ -155,7 +160,7 @@ fn remove_folders(edit mover: Mover, emptied: [Text], pruning: Pruning) -> Int {
     removal = mover.remove_folder(folder, pruning)
     match removal {
       :removed => io.write_stdout(refile_report.removed_line(folder))
-      :kept(obstacle) => io.write_stdout(refile_report.kept_line(folder, obstacle))
+      :kept(reason) => io.write_stdout(refile_report.kept_line(folder, reason))
       :not_emptied => {}
     }
 
@@ -197,28 +202,28 @@ spec fn saw_every_form_at_home() -> Bool {
     }
 }
 
-spec fn has_moved(stray: Stray) -> Bool {
+spec fn was_moved_home(stray: Stray) -> Bool {
   stray.action is :move(home, _) and io.Folder.rename_new(_, stray.chosen, home) returned _
 }
 
-spec fn have_all_moved(strays: [Stray]) -> Bool {
-  every stray in strays { has_moved(stray) }
+spec fn were_all_moved_home(strays: [Stray]) -> Bool {
+  every stray in strays { was_moved_home(stray) }
 }
 
-spec fn has_moved_out_of(folder: Str, strays: [Stray]) -> Bool {
-  any stray in strays { has_moved(stray) and is_below(stray.chosen, folder) }
+spec fn was_any_moved_out_of(folder: Str, strays: [Stray]) -> Bool {
+  any stray in strays { was_moved_home(stray) and is_below(stray.chosen, folder) }
 }
 
 // Whether this run has moved every file that the scan listed below the folder, and some file from
 // below each folder there, so that none of them was empty to begin with.
 spec fn has_emptied(folder: Str, scanned: Store, strays: [Stray]) -> Bool {
-  has_moved_out_of(folder, strays)
+  was_any_moved_out_of(folder, strays)
     and (every path in scanned.listing.folder_paths() {
-      if is_below(path, folder) { has_moved_out_of(path, strays) }
+      if is_below(path, folder) { was_any_moved_out_of(path, strays) }
     })
     and every path, _ in scanned.listing.files {
       if is_below(path, folder) {
-        any stray in strays { has_moved(stray) and stray.chosen == path }
+        any stray in strays { was_moved_home(stray) and stray.chosen == path }
       }
     }
 }

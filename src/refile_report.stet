@@ -2,7 +2,7 @@
 import ./escaping { escape }
 import ./moving { Failure }
 import ./planning { Hold, Plan, Stray }
-import ./pruning { Obstacle, emptied_folders, sweep }
+import ./pruning { KeepReason, emptied_folders, sweep }
 import ./store { Store }
 
 // What a refile has done, or would do. The moves that recover a lost form are counted in `moved`
@@ -34,7 +34,9 @@ pub fn preview(store: Store, plan: Plan) -> Text {
   if plan.pruning is some(pruning) {
     tally.removed = sweep(emptied_folders(store, plan.strays), folder => {
       is_needed = pruning.needed_by_links.has(folder)
-      text.add(if is_needed { kept_line(folder, :linked) } else { "remove\t{escape(folder)}\n" })
+      text.add(
+        if is_needed { kept_line(folder, :needed_by_link) } else { "remove\t{escape(folder)}\n" }
+      )
       not is_needed
     })
   }
@@ -68,10 +70,10 @@ pub fn failed_line(stray: Stray, failure: Failure) -> Text {
 
 pub fn removed_line(folder: Str) -> Text { "removed\t{escape(folder)}\n" }
 
-pub fn kept_line(folder: Str, obstacle: Obstacle) -> Text {
-  why = match obstacle {
+pub fn kept_line(folder: Str, keep_reason: KeepReason) -> Text {
+  why = match keep_reason {
     :changed => "it may have changed since it was emptied"
-    :linked => "a link leads here"
+    :needed_by_link => "a link leads here"
     :moves_unsynced => "the moves couldn't be synced"
     :refused(reason) => "{reason}"
   }

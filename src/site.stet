@@ -34,11 +34,13 @@ fn look_above(root: Root) -> List<Sighting?> {
 
 // Whether the typed path still leads to this folder, in the same place.
 pub fn Site.still_has(self, top: io.Folder) -> Bool {
-  not @has_moved() and stamps.sighting_at(@typed)?.id == stamps.id_of(top) and Root(@typed) == @root
+  not @has_folder_above_moved()
+    and stamps.sighting_at(@typed)?.id == stamps.id_of(top)
+    and Root(@typed) == @root
 }
 
 // Whether a folder above the store has been replaced or moved, even if it's back by now.
-pub fn Site.has_moved(self) -> Bool {
+pub fn Site.has_folder_above_moved(self) -> Bool {
   var has_parent_changed = false
   for at, later in look_above(@root) {
     if later?.id != @above[at]?.id { return true }

@@ -46,14 +46,12 @@ pub fn stamp_of(file: io.File) -> Stamp { Stamp(file_details.metadata_of(file)) 
 pub fn stamp_of_folder(folder: io.Folder) -> Stamp { Stamp(file_details.metadata_of(folder)) }
 
 pub fn fail_if_changed(file: io.File, stamp: Stamp) {
+  // This names each field, so that it doesn't depend on `Stamp.new` being right.
   claim if succeeds {
     any file_details.metadata_of(_) returned now {
       now.size == stamp.size and now.modified == stamp.modified and now.changed == stamp.changed
     }
   }
 
-  now = file_details.metadata_of(file)
-  if (now.size, now.modified, now.changed) != (stamp.size, stamp.modified, stamp.changed) {
-    fail file.error(:changed)
-  }
+  if Stamp(file_details.metadata_of(file)) != stamp { fail file.error(:changed) }
 }

@@ -209,5 +209,5 @@ fn compare(store: Store, hidden: Str, first: Str, edit gaps: List<Gap>) -> Liken
   }
 
   if not are_same { return :different }
-  if store.listing.aliased.has(hidden) { :linked } else { :harmless }
+  if store.listing.linked_by_other_name.has(hidden) { :linked } else { :harmless }
 }
