@@ -73,6 +73,7 @@ spec fn is_first_found(
   desk: Desk,
   answers: Answers,
 ) -> Bool {
+  opaque
   end = found?.scheme else desk.schemes.size
   end <= desk.schemes.size
     and (every at in 0..end {

@@ -41,6 +41,7 @@ spec fn are_probes_for(
   desk: Desk,
   answers: Answers,
 ) -> Bool {
+  opaque
   desk.naming.number_in(name) is some(number)
     and probes.size == desk.schemes.size
     and every at in 0..probes.size {
