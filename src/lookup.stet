@@ -64,12 +64,6 @@ pub fn Placement.is_sure(self, probes: [Probe]) -> Bool {
   }
 }
 
-pub proof fn one_copy_is_reachable(one: Str, other: Str, probes: [Probe]) {
-  claim if place(one, probes) is :reachable(_) and place(other, probes) is :reachable(_) {
-    one == other
-  }
-}
-
 // `seen` is the truth with some places unknown.
 pub proof fn sure_placement_is_true(path: Str, seen: [Probe], truth: [Probe]) {
   require seen.size == truth.size
