@@ -41,7 +41,7 @@ Rules 6 and 9 to 12 can't cover all that another program does during a run. READ
 - A trial includes misplaced forms, and passes over unrecognized files without changing its exit code. Its statistics cover only the folders that would hold a form.
 
 ### Changes during a run
-- A folder counts as changed if its entries, mode, owner or times change while the store is being read, or if it or a folder above it is moved, removed or replaced, even if that's put back. The top also does if the typed path comes to lead elsewhere, or if a folder above it has its mode or owner set while that folder's parent gains or loses an entry. A changed folder is named once, by its absolute path, even if it couldn't be read either.
+- A folder also counts as changed if its mode, owner or times are set, or if it or a listed folder above it is moved or removed. The store's top also does if a folder above it is replaced or moved, even if that's put back, or if the typed path comes to lead elsewhere while the store is being read. Setting the mode or owner of a folder above looks the same as a move, if that folder's parent gains or loses an entry too. A changed folder is named once, by its absolute path, even if it couldn't be read either.
 - The second look of `refile --apply` follows the typed path from where the working folder was when the run began, and exits with 2 if nothing is there. Standard error names each form that it finds away from home. Unless a refile has earned a 3 already, it then checks the folders above the store, even if it took no second look. If the look is incomplete, or one of those folders was replaced or moved, the INCOMPLETE line follows the summary.
 
 ### Refiles
